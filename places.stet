@@ -1,0 +1,30 @@
+// Works out place numbers from the sizes of a ranking's groups.
+
+// The mean of consecutive whole numbers is a whole or a half, so one decimal holds it exactly.
+pub type Fractional = Decimal(1)
+
+// A place in each numbering style. The examples are for four items, with the middle two tied.
+pub data Place {
+  competition: Int,        // 1, 2, 2, 4: one more than the number of items ahead.
+  dense: Int,              // 1, 2, 2, 3: one more than the number of groups ahead.
+  fractional: Fractional,  // 1, 2.5, 2.5, 4: the mean of the positions that the group covers.
+}
+
+// Brings `places` up to date with `groups`, where the first `unchanged` groups are as they were.
+pub fn renumber<T>(edit places: List<Place>, groups: [List<T>], unchanged: Int) {
+  require 0 <= unchanged <= places.size, unchanged <= groups.size
+
+  places.truncate(unchanged)
+  var first = 1
+  if unchanged > 0 {
+    first = places[unchanged - 1].competition + groups[unchanged - 1].size
+  }
+
+  for at in unchanged..groups.size {
+    last = first + groups[at].size - 1
+    places.push(Place { competition: first, dense: at + 1, fractional: halfway(first, last) })
+    first = last + 1
+  }
+}
+
+fn halfway(first: Int, last: Int) -> Fractional { Fractional.units(5 * (first + last)) }
