@@ -1,8 +1,76 @@
 // A hand-arranged ranking in which several items may share a place.
+//
+// It's an ordered sequence of tied groups, with no scores behind it. Looking up a place takes
+// constant time, and a change takes time in proportion to the ranking's size.
 
 pub module
 
-import ./places
+import ./order { Order, Slot }
+import ./places { renumber }
 
 pub type Place = places.Place
 pub type Fractional = places.Fractional
+
+pub type Ranking<T: Key + Copy + Owned> {
+  order: Order<T>,
+  // The place of each group.
+  places: List<Place>,
+}
+
+// Where to put an item. `before` and `after` go past the named item's whole group, so they never
+// split a tie. Every spot but `tied_with` gives the item a place of its own.
+pub type Spot<T> = first | last | before(T) | after(T) | tied_with(T)
+
+// Items that share a place, in the order in which they joined it. One item alone is a group too.
+pub data Group<T> { place: Place, items: List<T> }
+
+// Why a change was refused. The anchor is the item that a Spot names.
+pub type Refusal = already_ranked | anchor_not_ranked
+
+Refusal is Shown {
+  fn text(self) -> Text {
+    match self {
+      :already_ranked => "the item is already in the ranking"
+      :anchor_not_ranked => "the item to put it with isn't in the ranking"
+    }
+  }
+}
+
+pub fn Ranking.new() -> Ranking<T> { Ranking { order: Order.new(), places: [] } }
+
+// The number of items.
+pub fn Ranking.size(self) -> Int { @order.positions.size }
+
+pub fn Ranking.has(self, item: T) -> Bool { @order.positions.has(item) }
+
+// Returns the item's place in every style, or none if it isn't ranked.
+pub fn Ranking.place(self, item: T) -> Place? { @places[try @order.positions.get(item)] }
+
+// Returns the item and all that are tied with it, or none if it isn't ranked.
+pub fn Ranking.group_of(self, item: T) -> Group<T>? { @group_at(try @order.positions.get(item)) }
+
+// Returns every group, best first.
+pub fn Ranking.groups(self) -> List<Group<T>> { List.filled_by(@places.size, at => @group_at(at)) }
+
+// Adds an item that isn't ranked yet.
+pub fn Ranking.insert(edit self, take item: T, spot: Spot<T>) fails Refusal {
+  if @has(item) { fail :already_ranked }
+  slot = @slot_for(spot) else fail :anchor_not_ranked
+  @order.put(item, slot)
+  renumber(edit @places, @order.groups, slot.at)
+}
+
+fn Ranking.group_at(self, at: Int) -> Group<T> {
+  Group { place: @places[at], items: @order.groups[at] }
+}
+
+// Returns none if the spot's anchor isn't ranked.
+fn Ranking.slot_for(self, spot: Spot<T>) -> Slot? {
+  match spot {
+    :first => Slot { at: 0, is_tie: false }
+    :last => Slot { at: @order.groups.size, is_tie: false }
+    :before(anchor) => Slot { at: try @order.positions.get(anchor), is_tie: false }
+    :after(anchor) => Slot { at: (try @order.positions.get(anchor)) + 1, is_tie: false }
+    :tied_with(anchor) => Slot { at: try @order.positions.get(anchor), is_tie: true }
+  }
+}

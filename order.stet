@@ -1,0 +1,34 @@
+// A sequence of tied groups, with an index that finds any item's group in constant time.
+
+pub type Order<T: Key + Copy + Owned> {
+  pub readonly groups: List<List<T>>,
+  // The position in `groups` of each item's group.
+  pub readonly positions: Map<T, Int>,
+}
+
+// Where an item can go: alone in a new group at this position, or into the group that's there.
+pub data Slot { at: Int, is_tie: Bool }
+
+pub fn Order.new() -> Order<T> { Order { groups: [], positions: Map() } }
+
+pub fn Order.put(edit self, take item: T, slot: Slot) {
+  require not @positions.has(item)
+
+  if slot.is_tie {
+    @groups[slot.at].push(item)
+  } else {
+    // Adding at the end moves no group, which lets a long ranking be built in linear time.
+    if slot.at < @groups.size { shift(edit @positions, slot.at, 1) }
+    @groups.insert(slot.at, [item])
+  }
+
+  @positions[item] = slot.at
+}
+
+// Adds `step` to each position that's `start` or later. One pass over the whole map is quicker than
+// hashing each item that moved.
+fn shift<T: Key>(edit positions: Map<T, Int>, start: Int, step: Int) {
+  for _, edit at in positions {
+    if at >= start { at += step }
+  }
+}

@@ -1,0 +1,61 @@
+// Builds a ranking from text such as "a b=c d", in which b and c are tied.
+fn ranked(layout: Str) -> Ranking<Text> {
+  var ranking = Ranking<Text>.new()
+  for group in layout.words() {
+    names = group.split('=').list()
+    ranking.insert(names[0], :last)
+    for name in names[1..] { ranking.insert(name, :tied_with(names[0])) }
+  }
+
+  ranking
+}
+
+fn layout_of(groups: [Group<Text>]) -> Text { groups.map(group => group.items.join("=")).join(" ") }
+
+test "an empty ranking has no groups and no places" {
+  ranking = Ranking<Text>.new()
+  expect ranking.size() == 0 and ranking.groups().is_empty()
+  expect not ranking.has("a") and ranking.place("a") is none and ranking.group_of("a") is none
+}
+
+test "tied items share a place in every style" {
+  ranking = ranked("a b=c d")
+  shared_place = Place { competition: 2, dense: 2, fractional: 2.5 }
+  expect ranking.size() == 4
+  expect ranking.place("a") == Place { competition: 1, dense: 1, fractional: 1.0 }
+  expect ranking.place(each("b", "c")) == shared_place
+  expect ranking.place("d") == Place { competition: 4, dense: 3, fractional: 4.0 }
+  expect ranking.group_of("c") == Group<Text> { place: shared_place, items: ["b", "c"] }
+}
+
+fn after_insert(layout: Str, item: Str, spot: Spot<Text>) -> Text {
+  var ranking = ranked(layout)
+  ranking.insert(item, spot)
+  layout_of(ranking.groups())
+}
+
+expect after_insert("", "x", each(:first, :last)) == "x"
+expect after_insert("a b=c d", "x", :first) == "x a b=c d"
+expect after_insert("a b=c d", "x", :last) == "a b=c d x"
+expect after_insert("a b=c d", "x", :before("c")) == "a x b=c d"
+expect after_insert("a b=c d", "x", :after("b")) == "a b=c x d"
+expect after_insert("a b=c d", "x", :tied_with("b")) == "a b=c=x d"
+
+test "an insert moves down the places behind it" {
+  var ranking = ranked("a b=c d")
+  ranking.insert("x", :after("a"))
+  expect ranking.place("c") == Place { competition: 3, dense: 3, fractional: 3.5 }
+  ranking.insert("y", :tied_with("a"))
+  expect ranking.place("a") == Place { competition: 1, dense: 1, fractional: 1.5 }
+  expect ranking.place("d") == Place { competition: 6, dense: 4, fractional: 6.0 }
+}
+
+test "a refused insert changes nothing" {
+  var ranking = ranked("a b=c")
+  expect ranking.insert("b", :first) fails :already_ranked
+  expect ranking.insert(
+    "x",
+    each(:before("y"), :after("y"), :tied_with("x")),
+  ) fails :anchor_not_ranked
+  expect ranking.groups() == ranked("a b=c").groups()
+}
