@@ -25,6 +25,20 @@ pub fn Order.put(edit self, take item: T, slot: Slot) {
   @positions[item] = slot.at
 }
 
+// Takes an item out, along with its group if it was alone there.
+pub fn Order.remove(edit self, item: T) {
+  require @positions.has(item)
+
+  at = @positions[item]
+  @positions.swap_remove(item)
+  if @groups[at].size > 1 {
+    @groups[at].remove(@groups[at].find(item) else panic("an item is in its own group"))
+  } else {
+    @groups.remove(at)
+    if at < @groups.size { shift(edit @positions, at, -1) }
+  }
+}
+
 // Adds `step` to each position that's `start` or later. One pass over the whole map is quicker than
 // hashing each item that moved.
 fn shift<T: Key>(edit positions: Map<T, Int>, start: Int, step: Int) {

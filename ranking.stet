@@ -25,12 +25,13 @@ pub type Spot<T> = first | last | before(T) | after(T) | tied_with(T)
 pub data Group<T> { place: Place, items: List<T> }
 
 // Why a change was refused. The anchor is the item that a Spot names.
-pub type Refusal = already_ranked | anchor_not_ranked
+pub type Refusal = already_ranked | not_ranked | anchor_not_ranked
 
 Refusal is Shown {
   fn text(self) -> Text {
     match self {
       :already_ranked => "the item is already in the ranking"
+      :not_ranked => "the item isn't in the ranking"
       :anchor_not_ranked => "the item to put it with isn't in the ranking"
     }
   }
@@ -58,6 +59,12 @@ pub fn Ranking.insert(edit self, take item: T, spot: Spot<T>) fails Refusal {
   slot = @slot_for(spot) else fail :anchor_not_ranked
   @order.put(item, slot)
   renumber(edit @places, @order.groups, slot.at)
+}
+
+pub fn Ranking.remove(edit self, item: T) fails Refusal {
+  at = @order.positions.get(item) else fail :not_ranked
+  @order.remove(item)
+  renumber(edit @places, @order.groups, at)
 }
 
 fn Ranking.group_at(self, at: Int) -> Group<T> {

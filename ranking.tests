@@ -59,3 +59,27 @@ test "a refused insert changes nothing" {
   ) fails :anchor_not_ranked
   expect ranking.groups() == ranked("a b=c").groups()
 }
+
+test "removing an item from a tie leaves the others tied" {
+  var ranking = ranked("a b=c=d e")
+  ranking.remove("b")
+  expect layout_of(ranking.groups()) == "a c=d e"
+  expect ranking.size() == 4 and ranking.place("b") is none
+  expect ranking.place("d") == Place { competition: 2, dense: 2, fractional: 2.5 }
+}
+
+test "removing a group's only item closes the gap" {
+  var ranking = ranked("a b c=d")
+  ranking.remove("b")
+  expect layout_of(ranking.groups()) == "a c=d"
+  expect ranking.place("c") == Place { competition: 2, dense: 2, fractional: 2.5 }
+}
+
+test "an item can be removed once, and then ranked again" {
+  var ranking = ranked("a")
+  ranking.remove("a")
+  expect ranking.remove("a") fails :not_ranked
+  expect ranking.groups().is_empty()
+  ranking.insert("a", :first)
+  expect layout_of(ranking.groups()) == "a"
+}
