@@ -15,3 +15,4 @@
 
 ## Other rules
 - Items are told apart by `==`, so two spellings of a name are two items.
+- If both the item to move and its anchor are missing, the refusal is `:not_ranked`.

@@ -39,6 +39,19 @@ pub fn Order.remove(edit self, item: T) {
   }
 }
 
+// Moves an item to a slot, whose position is counted before the item leaves its group.
+pub fn Order.move(edit self, item: T, slot: Slot) {
+  require @positions.has(item)
+
+  origin = @positions[item]
+  if slot.is_tie and slot.at == origin { return }
+
+  // If the item is alone, its group goes with it, and the later groups move up.
+  at = if @groups[origin].size == 1 and origin < slot.at { slot.at - 1 } else { slot.at }
+  @remove(item)
+  @put(item, Slot { ..slot, at })
+}
+
 // Adds `step` to each position that's `start` or later. One pass over the whole map is quicker than
 // hashing each item that moved.
 fn shift<T: Key>(edit positions: Map<T, Int>, start: Int, step: Int) {

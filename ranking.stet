@@ -21,6 +21,9 @@ pub type Ranking<T: Key + Copy + Owned> {
 // split a tie. Every spot but `tied_with` gives the item a place of its own.
 pub type Spot<T> = first | last | before(T) | after(T) | tied_with(T)
 
+// Where an item goes when it leaves a tie: just ahead of the others, or just behind them.
+pub type Side = ahead | behind
+
 // Items that share a place, in the order in which they joined it. One item alone is a group too.
 pub data Group<T> { place: Place, items: List<T> }
 
@@ -59,6 +62,26 @@ pub fn Ranking.insert(edit self, take item: T, spot: Spot<T>) fails Refusal {
   slot = @slot_for(spot) else fail :anchor_not_ranked
   @order.put(item, slot)
   renumber(edit @places, @order.groups, slot.at)
+}
+
+// Moves one item. Any that it was tied with stay where they are.
+pub fn Ranking.move(edit self, item: T, spot: Spot<T>) fails Refusal {
+  origin = @order.positions.get(item) else fail :not_ranked
+  slot = @slot_for(spot) else fail :anchor_not_ranked
+  @order.move(item, slot)
+  renumber(edit @places, @order.groups, min(origin, slot.at))
+}
+
+// Moves `item` into the group of `anchor`. To tie a new item, insert it `:tied_with(anchor)`.
+pub fn Ranking.tie(edit self, item: T, anchor: T) fails Refusal { @move(item, :tied_with(anchor)) }
+
+// Gives an item a place of its own, next to those that it was tied with. If it wasn't tied, it
+// stays where it is.
+pub fn Ranking.break_tie(edit self, item: T, side: Side) fails Refusal {
+  match side {
+    :ahead => @move(item, :before(item))
+    :behind => @move(item, :after(item))
+  }
 }
 
 pub fn Ranking.remove(edit self, item: T) fails Refusal {

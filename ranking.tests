@@ -83,3 +83,56 @@ test "an item can be removed once, and then ranked again" {
   ranking.insert("a", :first)
   expect layout_of(ranking.groups()) == "a"
 }
+
+fn after_move(layout: Str, item: Str, spot: Spot<Text>) -> Text {
+  var ranking = ranked(layout)
+  ranking.move(item, spot)
+  layout_of(ranking.groups())
+}
+
+expect after_move("a b=c d", "a", :last) == "b=c d a"
+expect after_move("a b=c d", "d", :first) == "d a b=c"
+expect after_move("a b=c d", "a", :after("b")) == "b=c a d"
+expect after_move("a b=c d", "c", :after("d")) == "a b d c"
+expect after_move("a b=c d", "b", :before("c")) == "a b c d"
+expect after_move("a b=c d", "a", each(:before("a"), :after("a"), :before("b"))) == "a b=c d"
+expect after_move("a", "a", each(:first, :last, :tied_with("a"))) == "a"
+
+test "tying an item moves it alone into the other's group" {
+  var ranking = ranked("a b=c d")
+  ranking.tie("b", "d")
+  expect layout_of(ranking.groups()) == "a c d=b"
+  ranking.tie("a", "b")
+  expect layout_of(ranking.groups()) == "c d=b=a"
+  expect ranking.place("a") == Place { competition: 2, dense: 2, fractional: 3.0 }
+}
+
+test "tying items that are already tied changes nothing" {
+  var ranking = ranked("a=b=c")
+  ranking.tie("a", each("a", "b"))
+  expect layout_of(ranking.groups()) == "a=b=c"
+}
+
+test "breaking a tie takes one item out, and the rest stay tied" {
+  var ranking = ranked("a b=c=d=e f")
+  ranking.break_tie("d", :ahead)
+  ranking.break_tie("b", :behind)
+  expect layout_of(ranking.groups()) == "a d c=e b f"
+  expect ranking.place("e") == Place { competition: 3, dense: 3, fractional: 3.5 }
+}
+
+test "breaking the tie of an item that isn't tied changes nothing" {
+  var ranking = ranked("a b c")
+  ranking.break_tie(each("a", "b", "c"), each(Side.all))
+  expect ranking.groups() == ranked("a b c").groups()
+}
+
+test "a refused move changes nothing" {
+  var ranking = ranked("a b=c")
+  expect ranking.move("x", :first) fails :not_ranked
+  expect ranking.move("a", :after("x")) fails :anchor_not_ranked
+  expect ranking.tie("x", "a") fails :not_ranked
+  expect ranking.tie("b", "x") fails :anchor_not_ranked
+  expect ranking.break_tie("x", :ahead) fails :not_ranked
+  expect ranking.groups() == ranked("a b=c").groups()
+}
