@@ -27,6 +27,16 @@ pub type Side = ahead | behind
 // Items that share a place, in the order in which they joined it. One item alone is a group too.
 pub data Group<T> { place: Place, items: List<T> }
 
+// The best items of a ranking, down to a cutoff.
+pub data Top<T> {
+  // The groups that are wholly inside the cutoff, best first.
+  inside: List<Group<T>>,
+  // The tie that the cutoff falls within, if there is one. It has more items than `places_left`.
+  straddling: Group<T>?,
+  // How many of the places that were asked for aren't filled by `inside`.
+  places_left: Int,
+}
+
 // Why a change was refused. The anchor is the item that a Spot names.
 pub type Refusal = already_ranked | not_ranked | anchor_not_ranked
 
@@ -55,6 +65,25 @@ pub fn Ranking.group_of(self, item: T) -> Group<T>? { @group_at(try @order.posit
 
 // Returns every group, best first.
 pub fn Ranking.groups(self) -> List<Group<T>> { List.filled_by(@places.size, at => @group_at(at)) }
+
+// Returns the best `count` items. If that would split a tie, the whole tie is set apart as
+// `straddling`, for the caller to settle.
+pub fn Ranking.top(self, count: Int) -> Top<T> {
+  require count >= 0
+
+  var inside = List<Group<T>>(), places_left = count
+  for at, items in @order.groups {
+    if places_left == 0 { break }
+    if items.size > places_left {
+      return Top { inside, straddling: @group_at(at), places_left }
+    }
+
+    inside.push(@group_at(at))
+    places_left -= items.size
+  }
+
+  Top { inside, straddling: none, places_left }
+}
 
 // Adds an item that isn't ranked yet.
 pub fn Ranking.insert(edit self, take item: T, spot: Spot<T>) fails Refusal {

@@ -136,3 +136,20 @@ test "a refused move changes nothing" {
   expect ranking.break_tie("x", :ahead) fails :not_ranked
   expect ranking.groups() == ranked("a b=c").groups()
 }
+
+// Returns those inside, those that straddle the cutoff, and the number of places left.
+fn cut(layout: Str, count: Int) -> (Text, Text?, Int) {
+  top = ranked(layout).top(count)
+  (layout_of(top.inside), top.straddling.map(group => group.items.join("=")), top.places_left)
+}
+
+expect cut("a b=c=d e", 0) == ("", none, 0)
+expect cut("a b=c=d e", 1) == ("a", none, 0)
+expect cut("a b=c=d e", 2) == ("a", "b=c=d", 1)
+expect cut("a b=c=d e", 3) == ("a", "b=c=d", 2)
+expect cut("a b=c=d e", 4) == ("a b=c=d", none, 0)
+expect cut("a b=c=d e", 10) == ("a b=c=d e", none, 5)
+expect cut("a=b", 0) == ("", none, 0)
+expect cut("a=b", 1) == ("", "a=b", 1)
+expect cut("", 10) == ("", none, 10)
+expect cut("a", Int.max_value()) == ("a", none, Int.max_value() - 1)
