@@ -50,7 +50,39 @@ Refusal is Shown {
   }
 }
 
+// Why a list of groups isn't a ranking. The number is the faulty group's index in that list.
+pub type InvalidGroups = empty_group(Int) | repeated_item(Int)
+
+InvalidGroups is Shown {
+  fn text(self) -> Text {
+    match self {
+      :empty_group(at) => "the group at index {at} is empty"
+      :repeated_item(at) => "the group at index {at} repeats an item"
+    }
+  }
+}
+
 pub fn Ranking.new() -> Ranking<T> { Ranking { order: Order.new(), places: [] } }
+
+// Makes a ranking from the items of each group, best first.
+pub fn Ranking.from_lists(lists: [List<T>]) -> Ranking<T> fails InvalidGroups {
+  var order = Order<T>.new()
+  for at, items in lists {
+    if items.is_empty() { fail :empty_group(at) }
+    for index, item in items {
+      if order.positions.has(item) { fail :repeated_item(at) }
+      order.put(item, Slot { at, is_tie: index > 0 })
+    }
+  }
+
+  var numbered = List<Place>()
+  renumber(edit numbered, order.groups, 0)
+  Ranking { order, places: numbered }
+}
+
+// Returns the items of each group, best first. That's all that `from_lists` needs, so it's the form
+// to save.
+pub fn Ranking.to_lists(self) -> List<List<T>> { @order.groups }
 
 // The number of items.
 pub fn Ranking.size(self) -> Int { @order.positions.size }

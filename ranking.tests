@@ -153,3 +153,15 @@ expect cut("a=b", 0) == ("", none, 0)
 expect cut("a=b", 1) == ("", "a=b", 1)
 expect cut("", 10) == ("", none, 10)
 expect cut("a", Int.max_value()) == ("a", none, Int.max_value() - 1)
+
+test "a ranking is restored from its lists" {
+  original = ranked(each("", "a", "a=b", "a c=b d=e=f g"))
+  restored = Ranking<Text>.from_lists(original.to_lists())
+  expect restored.groups() == original.groups()
+  expect restored.size() == original.size() and restored.place("b") == original.place("b")
+}
+
+expect ranked("a c=b").to_lists() == [["a"], ["c", "b"]]
+expect Ranking<Int>.from_lists([[1], [], [2]]) fails :empty_group(1)
+expect Ranking<Int>.from_lists([[1], [2], [3, 1]]) fails :repeated_item(2)
+expect Ranking<Int>.from_lists([[1, 1]]) fails :repeated_item(0)
