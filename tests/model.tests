@@ -1,0 +1,163 @@
+// Compares the package with a slow model that has no groups. The model gives each item a score, and
+// works out every answer by counting.
+import ranking { Fractional, Group, Place, Ranking, Refusal, Side, Spot }
+
+// With so few items, random steps often name the same one.
+type Item = Int where 0 <= it < 6
+
+type Step =
+  | insert(Item, Spot<Item>)
+  | move(Item, Spot<Item>)
+  | tie(Item, Item)
+  | break_tie(Item, Side)
+  | remove(Item)
+
+// A lower score is better. Between steps all scores are even, which leaves room between any two.
+data Entry { item: Item, score: Int }
+
+// The entries are in the order in which they got their scores.
+type Model { entries: List<Entry> = [] }
+
+fn Model.score(self, item: Item) -> Int? {
+  @entries.first_where(entry => entry.item == item)?.score
+}
+
+fn Model.count_ahead(self, score: Int) -> Int { @entries.count(entry => entry.score < score) }
+
+fn Model.scores(self) -> List<Int> { Set.of(@entries.map(entry => entry.score)).keys().sorted() }
+
+fn Model.group(self, score: Int) -> Group<Item> {
+  items = @entries.filter(entry => entry.score == score).map(entry => entry.item)
+  ahead = @count_ahead(score)
+  var tenths = 0
+  for position in ahead + 1..=ahead + items.size { tenths += 10 * position }
+  expect tenths % items.size == 0
+  fractional = Fractional.units(tenths / items.size)
+  dense = @scores().count(other => other <= score)
+  Group { items, place: Place { competition: ahead + 1, dense, fractional } }
+}
+
+fn Model.groups(self) -> List<Group<Item>> { @scores().map(score => @group(score)) }
+
+fn Model.score_for(self, spot: Spot<Item>) -> Int? {
+  match spot {
+    :first => -1
+    :last => 2 * @entries.size
+    :before(anchor) => (try @score(anchor)) - 1
+    :after(anchor) => (try @score(anchor)) + 1
+    :tied_with(anchor) => @score(anchor)
+  }
+}
+
+fn Model.put(edit self, item: Item, spot: Spot<Item>) -> Refusal? {
+  score = @score_for(spot) else return :anchor_not_ranked
+  if @score(item) == score { return none }
+  @entries.retain(entry => entry.item != item)
+  @entries.push(Entry { item, score })
+  @space_out()
+  none
+}
+
+fn Model.space_out(edit self) {
+  @entries = @entries.map(entry => Entry { ..entry, score: 2 * @count_ahead(entry.score) })
+}
+
+fn Model.apply(edit self, step: Step) -> Refusal? {
+  match step {
+    :insert(item, _) if @score(item) is not none => :already_ranked
+    :insert(item, spot) => @put(item, spot)
+    :move(item, _) | :tie(item, _) | :break_tie(item, _) | :remove(item) if @score(item) is none =>
+      :not_ranked
+    :move(item, spot) => @put(item, spot)
+    :tie(item, anchor) => @put(item, :tied_with(anchor))
+    :break_tie(item, side) => @put(item, if side is :ahead { :before(item) } else { :after(item) })
+    :remove(item) => {
+      @entries.retain(entry => entry.item != item)
+      @space_out()
+      none
+    }
+  }
+}
+
+fn apply(edit real: Ranking<Item>, step: Step) -> Refusal? {
+  match step {
+    :insert(item, spot) => real.insert(item, spot)
+    :move(item, spot) => real.move(item, spot)
+    :tie(item, anchor) => real.tie(item, anchor)
+    :break_tie(item, side) => real.break_tie(item, side)
+    :remove(item) => real.remove(item)
+  } catch refusal {
+    return refusal
+  }
+
+  none
+}
+
+fn expect_same(real: Ranking<Item>, model: Model) {
+  size = model.entries.size
+  groups = model.groups()
+  expect real.size() == size and real.groups() == groups
+  expect real.to_lists() == groups.map(group => group.items)
+
+  var total: Fractional = 0.0
+  for item in 0..6 {
+    group = model.score(item).map(score => model.group(score))
+    expect real.has(item) == (group is not none)
+    expect real.group_of(item) == group and real.place(item) == group?.place
+    if real.place(item) is some(place) { total += place.fractional }
+  }
+
+  expect total == Fractional.units(10 * size * (size + 1) / 2)
+
+  for count in 0..=size + 1 {
+    top = real.top(count)
+    expect top.inside == groups.filter(group => last_position(group) <= count)
+    expect top.straddling
+      == groups.first_where(group => group.place.competition <= count < last_position(group))
+    expect top.places_left == count - top.inside.sum(group => group.items.size)
+  }
+}
+
+fn last_position(group: Group<Item>) -> Int { group.place.competition + group.items.size - 1 }
+
+test "a ranking agrees with the model through any series of changes" (steps: List<Step>) {
+  var real = Ranking<Item>.new(), model = Model {}
+  for step in steps {
+    expect apply(edit real, step) == model.apply(step)
+    expect_same(real, model)
+  }
+}
+
+fn every_step() -> List<Step> {
+  var spots: List<Spot<Item>> = [:first, :last], steps = List<Step>()
+  for anchor in 0..6 {
+    spots.append([:before(anchor), :after(anchor), :tied_with(anchor)])
+  }
+
+  for item in 0..6 {
+    for spot in spots { steps.append([:insert(item, spot), :move(item, spot)]) }
+    for anchor in 0..6 { steps.push(:tie(item, anchor)) }
+    steps.append([:break_tie(item, :ahead), :break_tie(item, :behind), :remove(item)])
+  }
+
+  steps
+}
+
+test "every change to every pattern of ties among up to five items agrees with the model" {
+  size = each(0..=5)
+
+  // Each bit says whether an item is tied with the one before it.
+  ties = each(0..1 << max(size - 1, 0))
+  var start = Model {}
+  for item in 0..size {
+    is_tied = item > 0 and ((ties >> (item - 1)) & 1) == 1
+    expect start.put(item, if is_tied { :tied_with(item - 1) } else { :last }) is none
+  }
+
+  lists = start.groups().map(group => group.items)
+  for step in every_step() {
+    var real = Ranking<Item>.from_lists(lists), model = copy start
+    expect apply(edit real, step) == model.apply(step)
+    expect_same(real, model)
+  }
+}
