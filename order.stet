@@ -5,14 +5,45 @@ pub type Order<T: Key + Copy + Owned> {
   // The position in `groups` of each item's group.
   pub readonly positions: Map<T, Int>,
 }
+  // No group is empty.
+  claim every items in @groups { items.size > 0 }
+  // The index and the groups agree, so no item is in two groups.
+  claim every at, items in @groups {
+    every item in items { @positions.get(item) == at }
+  }
+  claim every item, at in @positions { 0 <= at < @groups.size and @groups[at].has(item) }
+  claim @positions.size == @groups.sum(items => items.size)
+  // No group has an item twice.
+  claim every items in @groups {
+    every j in 0..items.size {
+      every i in 0..j { items[i] != items[j] }
+    }
+  }
 
 // Where an item can go: alone in a new group at this position, or into the group that's there.
 pub data Slot { at: Int, is_tie: Bool }
 
-pub fn Order.new() -> Order<T> { Order { groups: [], positions: Map() } }
+pub fn Order.new() -> Order<T> {
+  claim result.groups.is_empty()
+
+  Order { groups: [], positions: Map() }
+}
+
+pub fn Order.has_slot(self, slot: Slot) -> Bool {
+  0 <= slot.at and (slot.at < @groups.size or (slot.at == @groups.size and not slot.is_tie))
+}
 
 pub fn Order.put(edit self, take item: T, slot: Slot) {
-  require not @positions.has(item)
+  require not @positions.has(item), @has_slot(slot)
+
+  claim @positions.get(old item) == slot.at
+  claim every other: T {
+    other == old item
+      or @positions.get(other) == match (old @positions).get(other) {
+        some(at) => some(if not slot.is_tie and at >= slot.at { at + 1 } else { at })
+        none => none
+      }
+  }
 
   if slot.is_tie {
     @groups[slot.at].push(item)
@@ -41,7 +72,7 @@ pub fn Order.remove(edit self, item: T) {
 
 // Moves an item to a slot, whose position is counted before the item leaves its group.
 pub fn Order.move(edit self, item: T, slot: Slot) {
-  require @positions.has(item)
+  require @positions.has(item), @has_slot(slot)
 
   origin = @positions[item]
   if slot.is_tie and slot.at == origin { return }
@@ -55,6 +86,12 @@ pub fn Order.move(edit self, item: T, slot: Slot) {
 // Adds `step` to each position that's `start` or later. One pass over the whole map is quicker than
 // hashing each item that moved.
 fn shift<T: Key>(edit positions: Map<T, Int>, start: Int, step: Int) {
+  claim positions.size == old positions.size
+  claim every item: T { positions.has(item) == (old positions).has(item) }
+  claim every item, at in old positions {
+    positions.get(item) == if at >= start { at + step } else { at }
+  }
+
   for _, edit at in positions {
     if at >= start { at += step }
   }
