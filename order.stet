@@ -36,6 +36,7 @@ pub fn Order.has_slot(self, slot: Slot) -> Bool {
 pub fn Order.put(edit self, take item: T, slot: Slot) {
   require not @positions.has(item), @has_slot(slot)
 
+  claim starts_alike(@groups, old @groups, slot.at)
   claim @positions.get(old item) == slot.at
   claim every other: T {
     other == old item
@@ -60,6 +61,8 @@ pub fn Order.put(edit self, take item: T, slot: Slot) {
 pub fn Order.remove(edit self, item: T) {
   require @positions.has(item)
 
+  claim starts_alike(@groups, old @groups, (old @positions)[item])
+
   at = @positions[item]
   @positions.swap_remove(item)
   if @groups[at].size > 1 {
@@ -73,6 +76,8 @@ pub fn Order.remove(edit self, item: T) {
 // Moves an item to a slot, whose position is counted before the item leaves its group.
 pub fn Order.move(edit self, item: T, slot: Slot) {
   require @positions.has(item), @has_slot(slot)
+
+  claim starts_alike(@groups, old @groups, min((old @positions)[item], slot.at))
 
   origin = @positions[item]
   if slot.is_tie and slot.at == origin { return }
@@ -95,4 +100,9 @@ fn shift<T: Key>(edit positions: Map<T, Int>, start: Int, step: Int) {
   for _, edit at in positions {
     if at >= start { at += step }
   }
+}
+
+// Whether the first `count` groups are the same in both.
+pub spec fn starts_alike<T: Exact>(a: [List<T>], b: [List<T>], count: Int) -> Bool {
+  0 <= count <= min(a.size, b.size) and identical(a[..count], b[..count])
 }

@@ -13,6 +13,9 @@ pub data Place {
 // Brings `places` up to date with `groups`, where the first `unchanged` groups are as they were.
 pub fn renumber<T>(edit places: List<Place>, groups: [List<T>], unchanged: Int) {
   require 0 <= unchanged <= places.size, unchanged <= groups.size
+  proved require every at in 0..unchanged { is_place_of(places[at], groups, at) }
+
+  claim are_places_of(places, groups)
 
   places.truncate(unchanged)
   var first = 1
@@ -21,6 +24,9 @@ pub fn renumber<T>(edit places: List<Place>, groups: [List<T>], unchanged: Int) 
   }
 
   for at in unchanged..groups.size {
+    invariant places.size == at and first == items_in(groups[..at]) + 1
+    invariant every done in 0..at { is_place_of(places[done], groups, done) }
+
     last = first + groups[at].size - 1
     places.push(Place { competition: first, dense: at + 1, fractional: halfway(first, last) })
     first = last + 1
@@ -28,3 +34,20 @@ pub fn renumber<T>(edit places: List<Place>, groups: [List<T>], unchanged: Int) 
 }
 
 fn halfway(first: Int, last: Int) -> Fractional { Fractional.units(5 * (first + last)) }
+
+pub spec fn items_in<T: Exact>(groups: [List<T>]) -> Int { groups.sum(items => items.size) }
+
+// Whether a place is what you'd get by counting from the top to the group at this position. A
+// Fractional's units are tenths.
+pub spec fn is_place_of<T: Exact>(place: Place, groups: [List<T>], at: Int) -> Bool {
+  if not 0 <= at < groups.size { return false }
+  first = items_in(groups[..at]) + 1
+  last = items_in(groups[..at]) + groups[at].size
+  place.competition == first
+    and place.dense == at + 1
+    and 2 * place.fractional.units == 10 * (first + last)
+}
+
+pub spec fn are_places_of<T: Exact>(places: [Place], groups: [List<T>]) -> Bool {
+  places.size == groups.size and every at, place in places { is_place_of(place, groups, at) }
+}

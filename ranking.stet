@@ -6,7 +6,7 @@
 pub module
 
 import ./order { Order, Slot }
-import ./places { renumber }
+import ./places { are_places_of, renumber }
 
 pub type Place = places.Place
 pub type Fractional = places.Fractional
@@ -16,6 +16,8 @@ pub type Ranking<T: Key + Copy + Owned> {
   // The place of each group.
   places: List<Place>,
 }
+  // Places are never out of date.
+  claim are_places_of(@places, @order.groups)
 
 // Where to put an item. `before` and `after` go past the named item's whole group, so they never
 // split a tie. Every spot but `tied_with` gives the item a place of its own.
