@@ -64,7 +64,11 @@ InvalidGroups is Shown {
   }
 }
 
-pub fn Ranking.new() -> Ranking<T> { Ranking { order: Order.new(), places: [] } }
+pub fn Ranking.new() -> Ranking<T> {
+  claim every item: T { not result.has(item) }
+
+  Ranking { order: Order.new(), places: [] }
+}
 
 // Makes a ranking from the items of each group, best first.
 pub fn Ranking.from_lists(lists: [List<T>]) -> Ranking<T> fails InvalidGroups {
@@ -121,6 +125,12 @@ pub fn Ranking.top(self, count: Int) -> Top<T> {
 
 // Adds an item that isn't ranked yet.
 pub fn Ranking.insert(edit self, take item: T, spot: Spot<T>) fails Refusal {
+  claim fails == ((old self).has(old item) or not (old self).has_anchor(spot))
+  claim if fails { identical(self, old self) }
+  claim if succeeds {
+    @has_put(old item, spot, old self) and @keeps_others(old item, old self)
+  }
+
   if @has(item) { fail :already_ranked }
   slot = @slot_for(spot) else fail :anchor_not_ranked
   @order.put(item, slot)
@@ -129,6 +139,12 @@ pub fn Ranking.insert(edit self, take item: T, spot: Spot<T>) fails Refusal {
 
 // Moves one item. Any that it was tied with stay where they are.
 pub fn Ranking.move(edit self, item: T, spot: Spot<T>) fails Refusal {
+  claim succeeds == ((old self).has(item) and (old self).has_anchor(spot))
+  claim if fails { identical(self, old self) }
+  claim if succeeds {
+    @has_put(item, spot, old self) and @keeps_others(item, old self)
+  }
+
   origin = @order.positions.get(item) else fail :not_ranked
   slot = @slot_for(spot) else fail :anchor_not_ranked
   @order.move(item, slot)
@@ -136,11 +152,32 @@ pub fn Ranking.move(edit self, item: T, spot: Spot<T>) fails Refusal {
 }
 
 // Moves `item` into the group of `anchor`. To tie a new item, insert it `:tied_with(anchor)`.
-pub fn Ranking.tie(edit self, item: T, anchor: T) fails Refusal { @move(item, :tied_with(anchor)) }
+pub fn Ranking.tie(edit self, item: T, anchor: T) fails Refusal {
+  claim succeeds == ((old self).has(item) and (old self).has(anchor))
+  claim if fails { identical(self, old self) }
+  claim if succeeds {
+    @place(item) == @place(anchor) and @keeps_others(item, old self)
+  }
+
+  claim if succeeds { @has_put(item, :tied_with(anchor), old self) }
+
+  @move(item, :tied_with(anchor))
+}
 
 // Gives an item a place of its own, next to those that it was tied with. If it wasn't tied, it
 // stays where it is.
 pub fn Ranking.break_tie(edit self, item: T, side: Side) fails Refusal {
+  claim succeeds == (old self).has(item)
+  claim if fails { identical(self, old self) }
+  claim if succeeds { @keeps_others(item, old self) }
+  claim if succeeds {
+    @has_put(item, if side is :ahead { :before(item) } else { :after(item) }, old self)
+  }
+
+  claim if succeeds {
+    every other: T { other == item or @place(other) != @place(item) }
+  }
+
   match side {
     :ahead => @move(item, :before(item))
     :behind => @move(item, :after(item))
@@ -148,6 +185,10 @@ pub fn Ranking.break_tie(edit self, item: T, side: Side) fails Refusal {
 }
 
 pub fn Ranking.remove(edit self, item: T) fails Refusal {
+  claim succeeds == (old self).has(item)
+  claim if fails { identical(self, old self) }
+  claim not @has(item) and @keeps_others(item, old self)
+
   at = @order.positions.get(item) else fail :not_ranked
   @order.remove(item)
   renumber(edit @places, @order.groups, at)
@@ -165,5 +206,52 @@ fn Ranking.slot_for(self, spot: Spot<T>) -> Slot? {
     :before(anchor) => Slot { at: try @order.positions.get(anchor), is_tie: false }
     :after(anchor) => Slot { at: (try @order.positions.get(anchor)) + 1, is_tie: false }
     :tied_with(anchor) => Slot { at: try @order.positions.get(anchor), is_tie: true }
+  }
+}
+
+// The claims above are written in terms of these definitions, which are never compiled.
+
+// Whether both items are ranked, and the first has the better place.
+pub spec fn Ranking.is_ahead(self, item: T, other: T) -> Bool {
+  @place(item) is some(mine) and @place(other) is some(theirs) and mine.dense < theirs.dense
+}
+
+pub spec fn Ranking.has_anchor(self, spot: Spot<T>) -> Bool {
+  match spot {
+    :first | :last => true
+    :before(anchor) | :after(anchor) | :tied_with(anchor) => @has(anchor)
+  }
+}
+
+// Whether, apart from `item`, the same items are ranked as earlier, and any two compare as they
+// did.
+pub spec fn Ranking.keeps_others(self, item: T, earlier: Ranking<T>) -> Bool {
+  (every other: T { other == item or @has(other) == earlier.has(other) }) and every a: T {
+    every b: T {
+      a == item or b == item or @is_ahead(a, b) == earlier.is_ahead(a, b)
+    }
+  }
+}
+
+// Whether `item` is now at a spot that was named in the earlier ranking. That settles whether it's
+// ahead of each other item, behind it or tied with it.
+pub spec fn Ranking.has_put(self, item: T, spot: Spot<T>, earlier: Ranking<T>) -> Bool {
+  @has(item) and every other: T {
+    other == item or not earlier.has(other) or match spot {
+      :first => @is_ahead(item, other)
+      :last => @is_ahead(other, item)
+      :before(anchor) => if earlier.is_ahead(other, anchor) {
+        @is_ahead(other, item)
+      } else {
+        @is_ahead(item, other)
+      }
+      :after(anchor) => if earlier.is_ahead(anchor, other) {
+        @is_ahead(item, other)
+      } else {
+        @is_ahead(other, item)
+      }
+      :tied_with(anchor) => @is_ahead(item, other) == earlier.is_ahead(anchor, other)
+        and @is_ahead(other, item) == earlier.is_ahead(other, anchor)
+    }
   }
 }
