@@ -6,7 +6,7 @@
 pub module
 
 import ./order { Order, Slot }
-import ./places { are_places_of, renumber }
+import ./places { are_places_of, items_in, renumber }
 
 pub type Place = places.Place
 pub type Fractional = places.Fractional
@@ -109,8 +109,23 @@ pub fn Ranking.groups(self) -> List<Group<T>> { List.filled_by(@places.size, at 
 pub fn Ranking.top(self, count: Int) -> Top<T> {
   require count >= 0
 
+  // Those inside are the first groups, whole and with their places, and they fit within the count.
+  claim result.inside.size <= @order.groups.size
+  claim every at, group in result.inside { identical(group, @group_at(at)) }
+  claim 0 <= result.places_left == count - items_in(@order.groups[..result.inside.size])
+
+  // If places are left and there's a next group, it's too large for them, and it's reported.
+  claim (result.straddling is not none)
+    == (result.places_left > 0 and result.inside.size < @order.groups.size)
+  claim if result.straddling is some(tie) {
+    identical(tie, @group_at(result.inside.size)) and tie.items.size > result.places_left
+  }
+
   var inside = List<Group<T>>(), places_left = count
   for at, items in @order.groups {
+    invariant inside.size == at and 0 <= places_left == count - items_in(@order.groups[..at])
+    invariant every done, group in inside { identical(group, @group_at(done)) }
+
     if places_left == 0 { break }
     if items.size > places_left {
       return Top { inside, straddling: @group_at(at), places_left }
