@@ -1,6 +1,6 @@
 // The package's rules, stated as its users would see them: only in terms of what its public methods
 // return. This file is here for its proofs, and users can't import it.
-import ./ranking { Group, Ranking }
+import ./ranking { Group, Ranking, are_groups }
 
 pub proof fn no_group_is_empty(ranking: Ranking<Int>) {
   claim every group in ranking.groups() { group.items.size > 0 }
@@ -99,3 +99,11 @@ pub proof fn only_certain_items_are_inside(ranking: Ranking<Int>, count: Int) {
 }
 
 spec fn last_position(group: Group<Int>) -> Int { group.place.competition + group.items.size - 1 }
+
+// Saving a ranking and restoring it always succeeds, and gives the same groups and places.
+pub fn save_and_restore(ranking: Ranking<Int>) -> Ranking<Int> {
+  claim succeeds and result.groups() == ranking.groups()
+
+  prove are_groups(ranking.to_lists())
+  Ranking<Int>.from_lists(ranking.to_lists())
+}

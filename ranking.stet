@@ -72,10 +72,20 @@ pub fn Ranking.new() -> Ranking<T> {
 
 // Makes a ranking from the items of each group, best first.
 pub fn Ranking.from_lists(lists: [List<T>]) -> Ranking<T> fails InvalidGroups {
+  claim if succeeds { identical(result.to_lists(), lists) }
+  claim if fails { not are_groups(lists) }
+
   var order = Order<T>.new()
   for at, items in lists {
+    invariant identical(order.groups, lists[..at])
+
     if items.is_empty() { fail :empty_group(at) }
     for index, item in items {
+      invariant identical(
+        order.groups,
+        if index == 0 { lists[..at] } else { lists[..at] + [items[..index]] },
+      )
+
       if order.positions.has(item) { fail :repeated_item(at) }
       order.put(item, Slot { at, is_tie: index > 0 })
     }
@@ -225,6 +235,15 @@ fn Ranking.slot_for(self, spot: Spot<T>) -> Slot? {
 }
 
 // The claims above are written in terms of these definitions, which are never compiled.
+
+// Whether no list is empty, and no item is there twice.
+pub spec fn are_groups<T: Equal + Exact>(lists: [List<T>]) -> Bool {
+  every at, items in lists {
+    items.size > 0 and every index, item in items {
+      not items[..index].has(item) and every earlier in lists[..at] { not earlier.has(item) }
+    }
+  }
+}
 
 // Whether both items are ranked, and the first has the better place.
 pub spec fn Ranking.is_ahead(self, item: T, other: T) -> Bool {
