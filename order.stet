@@ -91,6 +91,9 @@ pub fn Order.move(edit self, item: T, slot: Slot) {
 // Adds `step` to each position that's `start` or later. One pass over the whole map is quicker than
 // hashing each item that moved.
 fn shift<T: Key>(edit positions: Map<T, Int>, start: Int, step: Int) {
+  require step is -1 | 1
+  proved require every _, at in positions { 0 <= at <= Size.max_items() }
+
   claim positions.size == old positions.size
   claim every item: T { positions.has(item) == (old positions).has(item) }
   claim every item, at in old positions {

@@ -13,6 +13,7 @@ pub data Place {
 // Brings `places` up to date with `groups`, where the first `unchanged` groups are as they were.
 pub fn renumber<T>(edit places: List<Place>, groups: [List<T>], unchanged: Int) {
   require 0 <= unchanged <= places.size, unchanged <= groups.size
+  proved require items_in(groups) <= Size.max_items()
   proved require every at in 0..unchanged { is_place_of(places[at], groups, at) }
 
   claim are_places_of(places, groups)
@@ -33,7 +34,7 @@ pub fn renumber<T>(edit places: List<Place>, groups: [List<T>], unchanged: Int) 
   }
 }
 
-fn halfway(first: Int, last: Int) -> Fractional { Fractional.units(5 * (first + last)) }
+fn halfway(first: Size, last: Size) -> Fractional { Fractional.units(5 * (first + last)) }
 
 pub spec fn items_in<T: Exact>(groups: [List<T>]) -> Int { groups.sum(items => items.size) }
 

@@ -5,6 +5,8 @@
 
 pub module
 
+must only panic explicitly
+
 import ./order { Order, Slot }
 import ./places { are_places_of, items_in, renumber }
 
@@ -220,6 +222,8 @@ pub fn Ranking.remove(edit self, item: T) fails Refusal {
 }
 
 fn Ranking.group_at(self, at: Int) -> Group<T> {
+  require 0 <= at < @places.size
+
   Group { place: @places[at], items: @order.groups[at] }
 }
 
