@@ -1,2 +1,74 @@
 # ranking
-A hand-arranged ranking in which several items may share a place.
+A Stet package for a hand-arranged ranking in which several items may share a place. It keeps an ordered sequence of tied groups, with no scores behind it, and keeps competition, dense and fractional places current through every move.
+
+Add it to your project with `stet add PATH/TO/THIS/FOLDER local/ranking`.
+
+```stet
+import local/ranking { Ranking }
+
+fn main() {
+  var cakes = Ranking<Text>.new()
+  cakes.insert("Lemon", :first)
+  cakes.insert("Carrot", :last)
+  cakes.insert("Ginger", :tied_with("Carrot"))
+  cakes.insert("Walnut", :after("Carrot"))
+
+  if cakes.place("Ginger") is some(place) {
+    Console.print("{place.competition} {place.dense} {place.fractional}")  // 2 2 2.5
+  }
+
+  top = cakes.top(2)
+  for group in top.inside { Console.print("in: {group.items.join(", ")}") }  // in: Lemon
+  if top.straddling is some(tie) {
+    // 1 left for Carrot, Ginger
+    Console.print("{top.places_left} left for {tie.items.join(", ")}")
+  }
+
+  cakes.break_tie("Ginger", :ahead)
+  Console.print("{cakes.to_lists()}")  // [["Lemon"], ["Ginger"], ["Carrot"], ["Walnut"]]
+}
+```
+
+An item can be anything that's a Map's key, such as a Text, an id or a record, and is ranked at most once. demo/main.stet is a longer program, which prints a table.
+
+## Places
+A `Place` has a field for each style. Here the middle two of four items are tied.
+
+| Field | Places | What it is |
+|-|-|-|
+| `competition` | 1, 2, 2, 4 | One more than the number of items ahead |
+| `dense` | 1, 2, 2, 3 | One more than the number of groups ahead |
+| `fractional` | 1.0, 2.5, 2.5, 4.0 | The mean of the positions that the group covers, as an exact Decimal |
+
+## Calls
+| Call | What it does |
+|-|-|
+| `new()`, `from_lists(lists)` | Makes an empty ranking, or one from each group's items. An empty group or a repeated item fails with `InvalidGroups`. |
+| `insert(item, spot)` | Adds an item. |
+| `move(item, spot)` | Moves one item. Any that it was tied with stay where they are. |
+| `tie(item, anchor)` | Moves an item into the anchor's group. |
+| `break_tie(item, side)` | Takes an item out of its tie, to just `:ahead` of the rest or just `:behind` them. If it isn't tied, nothing changes. |
+| `remove(item)` | Removes an item. |
+| `size()`, `has(item)` | Counts the items, or says whether one is ranked. |
+| `place(item)`, `group_of(item)` | Returns an item's `Place` or its `Group`, or none if it isn't ranked. |
+| `groups()` | Returns every `Group`, best first. Each has a `place`, and its `items` in the order in which they joined it. |
+| `top(count)` | Returns the groups wholly `inside` the cutoff, any tie `straddling` it, and the `places_left` unfilled by those inside. A negative count panics. |
+| `to_lists()` | Returns each group's items, to save and pass to `from_lists` later. |
+
+A spot is `:first`, `:last`, `:before(anchor)`, `:after(anchor)` or `:tied_with(anchor)`. `:before` and `:after` go past the anchor's whole group. A change that can't be made fails with a `Refusal`: `:already_ranked`, `:not_ranked` or `:anchor_not_ranked`.
+
+`size`, `has` and `place` take constant time, and so does inserting `:last` or into the last group (amortized). Other changes take time in proportion to the ranking's size, up to about 10 ms for a million items. The other calls return copies, which later changes don't affect.
+
+## What's proved
+- No group is empty, and each ranked item is in exactly one group, once.
+- Tied items have the same place. After any change, all three styles are what you'd get by counting from the top, and they agree on who is ahead.
+- Fractional places are exact, and for n items they add up to n(n + 1) / 2.
+- `top` returns a tie whole or not at all. A group is inside exactly when it's within the cutoff however its tie is broken, and it's straddling exactly when that would decide.
+- A change puts its item where it was asked, or removes it, and never alters how any two others compare.
+- A change is refused only when its item or anchor is missing, or a new item is already ranked, and then nothing changes.
+- `from_lists` gives just the groups that it was passed, and always restores what `to_lists` returned.
+- No index is out of range, and no place overflows.
+
+The rules about what you can read back are in proved.stet, and those about changes are on the methods. The proofs are checked for rankings of Int, and some for Text too.
+
+Which reason a refusal gives, its message, and the order of items within a tie after a change are only tested, and the times are only measured. The tests compare the package with a model that counts scores, on random series of changes and on every change to every pattern of ties among up to five items. test/large.stet runs a million items.

@@ -165,3 +165,11 @@ expect ranked("a c=b").to_lists() == [["a"], ["c", "b"]]
 expect Ranking<Int>.from_lists([[1], [], [2]]) fails :empty_group(1)
 expect Ranking<Int>.from_lists([[1], [2], [3, 1]]) fails :repeated_item(2)
 expect Ranking<Int>.from_lists([[1, 1]]) fails :repeated_item(0)
+
+test "each failure has a message" {
+  expect "{Refusal.already_ranked}" == "the item is already in the ranking"
+  expect "{Refusal.not_ranked}" == "the item isn't in the ranking"
+  expect "{Refusal.anchor_not_ranked}" == "the item to put it with isn't in the ranking"
+  expect "{InvalidGroups.empty_group(1)}" == "the group at index 1 is empty"
+  expect "{InvalidGroups.repeated_item(2)}" == "the group at index 2 repeats an item"
+}
