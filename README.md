@@ -67,8 +67,8 @@ A spot is `:first`, `:last`, `:before(anchor)`, `:after(anchor)` or `:tied_with(
 - A change puts its item where it was asked, or removes it, and never alters how any two others compare.
 - A change is refused only when its item or anchor is missing, or a new item is already ranked, and then nothing changes.
 - `from_lists` gives just the groups that it was passed, and always restores what `to_lists` returned.
-- No index is out of range, and no place overflows.
+- No index is out of range.
 
 The rules about what you can read back are in proved.stet, and those about changes are on the methods. The proofs are checked for rankings of Int, and some for Text too.
 
-Which reason a refusal gives, its message, and the order of items within a tie after a change are only tested, and the times are only measured. The tests compare the package with a model that counts scores, on random series of changes and on every change to every pattern of ties among up to five items. test/large.stet runs a million items.
+Which reason a refusal gives, its message, and the order of items within a tie after a change are only tested, and the times are only measured. That a position doesn't overflow is checked at run time. The tests compare the package with a model that counts scores, on random series of changes and on every change to every pattern of ties among up to five items. test/large.stet runs a million items.

@@ -92,7 +92,6 @@ pub fn Order.move(edit self, item: T, slot: Slot) {
 // hashing each item that moved.
 fn shift<T: Key>(edit positions: Map<T, Int>, start: Int, step: Int) {
   require step is -1 | 1
-  proved require every _, at in positions { 0 <= at <= Size.max_items() }
 
   claim positions.size == old positions.size
   claim every item: T { positions.has(item) == (old positions).has(item) }
@@ -101,7 +100,9 @@ fn shift<T: Key>(edit positions: Map<T, Int>, start: Int, step: Int) {
   }
 
   for _, edit at in positions {
-    if at >= start { at += step }
+    if at >= start {
+      at = at.checked_add(step) else panic("a position is within a list")
+    }
   }
 }
 
