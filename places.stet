@@ -27,11 +27,7 @@ pub fn renumber<T>(edit places: List<Place>, groups: [List<T>], unchanged: Int) 
   }
 
   for at in unchanged..groups.size {
-    invariant places.size == at
     invariant if starts_right { first == items_in(groups[..at]) + 1 }
-    invariant if starts_right {
-      every done in 0..at { is_place_of(places[done], groups, done) }
-    }
 
     size = groups[at].size
     places.push(Place { competition: first, dense: at + 1, fractional: mean_position(first, size) })

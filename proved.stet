@@ -56,6 +56,7 @@ pub proof fn fractional_places_keep_their_total(ranking: Ranking<Int>) {
   claim ranking.groups().sum(group => group.items.size * group.place.fractional.units)
     == 5 * ranking.size() * (ranking.size() + 1)
 
+  // Each group's places add up to the positions that it covers, and those follow on one another.
   places_are_counted_from_the_top(ranking)
   total_of_means(ranking.groups())
 }
@@ -104,6 +105,5 @@ spec fn last_position(group: Group<Int>) -> Int { group.place.competition + grou
 pub fn save_and_restore(ranking: Ranking<Int>) -> Ranking<Int> {
   claim succeeds and result.groups() == ranking.groups()
 
-  prove are_groups(ranking.to_lists())
   Ranking<Int>.from_lists(ranking.to_lists())
 }

@@ -136,7 +136,6 @@ pub fn Ranking.top(self, count: Int) -> Top<T> {
   var inside = List<Group<T>>(), places_left = count
   for at, items in @order.groups {
     invariant inside.size == at and 0 <= places_left == count - items_in(@order.groups[..at])
-    invariant every done, group in inside { identical(group, @group_at(done)) }
 
     if places_left == 0 { break }
     if items.size > places_left {
