@@ -1,0 +1,85 @@
+// What README.md promises a program that imports the package, besides the rules of a ranking.
+import ranking { Place, Ranking }
+import sim
+import tasks
+
+test "a negative count panics" {
+  sim.allow_panics(1)
+  cakes = Ranking<Text>.from_lists(each([], [["Lemon"], ["Carrot", "Ginger"]]))
+  count = each(-1, Int.min_value())
+  expect tasks.isolated(() => cakes.top(0)) succeeds
+  expect tasks.isolated(() => cakes.top(count)) fails tasks.StopReport { reason: :panic, .. }
+}
+
+test "what the calls return isn't affected by later changes" {
+  lists: List<List<Text>> = [["Lemon"], ["Carrot", "Ginger"], ["Walnut"]]
+  untouched = Ranking<Text>.from_lists(lists)
+  var cakes = Ranking<Text>.from_lists(lists)
+  place = cakes.place("Carrot")
+  group = cakes.group_of("Carrot")
+  groups = cakes.groups()
+  top = cakes.top(2)
+  saved = cakes.to_lists()
+
+  match each(0..5) {
+    0 => cakes.insert("Plum", :tied_with("Carrot"))
+    1 => cakes.move("Ginger", :first)
+    2 => cakes.tie("Ginger", "Lemon")
+    3 => cakes.break_tie("Ginger", :ahead)
+    else => cakes.remove("Ginger")
+  }
+
+  expect place == untouched.place("Carrot") and place != cakes.place("Carrot")
+  expect group == untouched.group_of("Carrot") and group != cakes.group_of("Carrot")
+  expect groups == untouched.groups() and groups != cakes.groups()
+  expect top == untouched.top(2) and top != cakes.top(2)
+  expect saved == lists and saved != cakes.to_lists()
+}
+
+test "a ranking isn't affected by changes to the lists that went in or came out" {
+  var given: List<List<Text>> = [["Lemon"], ["Carrot", "Ginger"]]
+  cakes = Ranking<Text>.from_lists(given)
+  var saved = cakes.to_lists(), groups = cakes.groups()
+  given[0].push("Plum")
+  saved[1].reverse()
+  groups[1].items.clear()
+
+  expect given[0] == ["Lemon", "Plum"] and saved[1] == ["Ginger", "Carrot"]
+  expect groups[1].items.is_empty()
+  expect cakes.to_lists() == [["Lemon"], ["Carrot", "Ginger"]]
+}
+
+data Entry { baker: Text, number: Int }
+
+test "an item may be a record, and two that differ in any field are two items" {
+  ann_1 = Entry { baker: "Ann", number: 1 }
+  ann_2 = Entry { baker: "Ann", number: 2 }
+  bo_1 = Entry { baker: "Bo", number: 1 }
+  var entries = Ranking<Entry>.new()
+  entries.insert(ann_1, :first)
+  entries.insert(ann_2, :before(ann_1))
+  entries.insert(bo_1, :tied_with(ann_1))
+  expect entries.to_lists() == [[ann_2], [ann_1, bo_1]]
+  expect entries.place(bo_1) == Place { competition: 2, dense: 2, fractional: 2.5 }
+  expect entries.top(2).straddling == entries.group_of(bo_1)
+  expect Ranking<Entry>.from_lists(entries.to_lists()).groups() == entries.groups()
+
+  entries.tie(ann_2, bo_1)
+  entries.break_tie(bo_1, :ahead)
+  entries.move(ann_2, :first)
+  entries.remove(ann_1)
+  expect entries.to_lists() == [[ann_2], [bo_1]]
+}
+
+test "equal records are one item, however they were made" {
+  entry = Entry { baker: "Ann", number: 1 }
+  twin = Entry { baker: "A" + "n".repeat(2), number: 1 }
+  var entries = Ranking<Entry>.from_lists([[entry]])
+  expect entries.insert(twin, :last) fails :already_ranked
+  expect Ranking<Entry>.from_lists([[entry], [twin]]) fails :repeated_item(1)
+}
+
+test "two spellings of a name are two items" {
+  cakes = Ranking<Text>.from_lists([["Lemon", "lemon"], ["Lemon ", ""]])
+  expect cakes.size() == 4 and not cakes.has("LEMON")
+}
