@@ -77,6 +77,10 @@ pub fn Ranking.from_lists(lists: [List<T>]) -> Ranking<T> fails InvalidGroups {
   claim if succeeds { identical(result.to_lists(), lists) }
   claim if fails { not are_groups(lists) }
 
+  // A failure names the first group that's at fault, and what's wrong with it.
+  claim if fails :empty_group(at) { is_first_fault(lists, at) and lists[at].is_empty() }
+  claim if fails :repeated_item(at) { is_first_fault(lists, at) and not lists[at].is_empty() }
+
   var order = Order<T>.new()
   for at, items in lists {
     invariant identical(order.groups, lists[..at])
@@ -152,6 +156,10 @@ pub fn Ranking.top(self, count: Int) -> Top<T> {
 // Adds an item that isn't ranked yet.
 pub fn Ranking.insert(edit self, take item: T, spot: Spot<T>) fails Refusal {
   claim fails == ((old self).has(old item) or not (old self).has_anchor(spot))
+  claim if fails {
+    if (old self).has(old item) { fails :already_ranked } else { fails :anchor_not_ranked }
+  }
+
   claim if fails { identical(self, old self) }
   claim if succeeds {
     @has_put(old item, spot, old self) and @keeps_others(old item, old self)
@@ -166,6 +174,10 @@ pub fn Ranking.insert(edit self, take item: T, spot: Spot<T>) fails Refusal {
 // Moves one item. Any that it was tied with stay where they are.
 pub fn Ranking.move(edit self, item: T, spot: Spot<T>) fails Refusal {
   claim succeeds == ((old self).has(item) and (old self).has_anchor(spot))
+  claim if fails {
+    if (old self).has(item) { fails :anchor_not_ranked } else { fails :not_ranked }
+  }
+
   claim if fails { identical(self, old self) }
   claim if succeeds {
     @has_put(item, spot, old self) and @keeps_others(item, old self)
@@ -180,6 +192,10 @@ pub fn Ranking.move(edit self, item: T, spot: Spot<T>) fails Refusal {
 // Moves `item` into the group of `anchor`. To tie a new item, insert it `:tied_with(anchor)`.
 pub fn Ranking.tie(edit self, item: T, anchor: T) fails Refusal {
   claim succeeds == ((old self).has(item) and (old self).has(anchor))
+  claim if fails {
+    if (old self).has(item) { fails :anchor_not_ranked } else { fails :not_ranked }
+  }
+
   claim if fails { identical(self, old self) }
   claim if succeeds {
     @place(item) == @place(anchor) and @keeps_others(item, old self)
@@ -194,6 +210,7 @@ pub fn Ranking.tie(edit self, item: T, anchor: T) fails Refusal {
 // stays where it is.
 pub fn Ranking.break_tie(edit self, item: T, side: Side) fails Refusal {
   claim succeeds == (old self).has(item)
+  claim if fails { fails :not_ranked }
   claim if fails { identical(self, old self) }
   claim if succeeds { @keeps_others(item, old self) }
   claim if succeeds {
@@ -212,6 +229,7 @@ pub fn Ranking.break_tie(edit self, item: T, side: Side) fails Refusal {
 
 pub fn Ranking.remove(edit self, item: T) fails Refusal {
   claim succeeds == (old self).has(item)
+  claim if fails { fails :not_ranked }
   claim if fails { identical(self, old self) }
   claim not @has(item) and @keeps_others(item, old self)
 
@@ -246,6 +264,10 @@ pub spec fn are_groups<T: Equal + Exact>(lists: [List<T>]) -> Bool {
       not items[..index].has(item) and every earlier in lists[..at] { not earlier.has(item) }
     }
   }
+}
+
+pub spec fn is_first_fault<T: Equal + Exact>(lists: [List<T>], at: Int) -> Bool {
+  0 <= at < lists.size and are_groups(lists[..at]) and not are_groups(lists[..at + 1])
 }
 
 // Whether both items are ranked, and the first has the better place.

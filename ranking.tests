@@ -137,6 +137,12 @@ test "a refused move changes nothing" {
   expect ranking.groups() == ranked("a b=c").groups()
 }
 
+test "if the item and its anchor are both missing, the refusal is about the item" {
+  var ranking = ranked(each("", "a b=c"))
+  expect ranking.move("x", each(:before("y"), :after("x"), :tied_with("y"))) fails :not_ranked
+  expect ranking.tie("x", "y") fails :not_ranked
+}
+
 // Returns those inside, those that straddle the cutoff, and the number of places left.
 fn cut(layout: Str, count: Int) -> (Text, Text?, Int) {
   top = ranked(layout).top(count)
@@ -165,6 +171,8 @@ expect ranked("a c=b").to_lists() == [["a"], ["c", "b"]]
 expect Ranking<Int>.from_lists([[1], [], [2]]) fails :empty_group(1)
 expect Ranking<Int>.from_lists([[1], [2], [3, 1]]) fails :repeated_item(2)
 expect Ranking<Int>.from_lists([[1, 1]]) fails :repeated_item(0)
+expect Ranking<Int>.from_lists([[1], [], [1], []]) fails :empty_group(1)
+expect Ranking<Int>.from_lists([[1], [1], [], [1]]) fails :repeated_item(1)
 
 test "each failure has a message" {
   expect "{Refusal.already_ranked}" == "the item is already in the ranking"
