@@ -165,6 +165,8 @@ pub fn Ranking.insert(edit self, take item: T, spot: Spot<T>) fails Refusal {
     @has_put(old item, spot, old self) and @keeps_others(old item, old self)
   }
 
+  claim @keeps_ties_in_order(old item, old self)
+
   if @has(item) { fail :already_ranked }
   slot = @slot_for(spot) else fail :anchor_not_ranked
   @order.put(item, slot)
@@ -182,6 +184,8 @@ pub fn Ranking.move(edit self, item: T, spot: Spot<T>) fails Refusal {
   claim if succeeds {
     @has_put(item, spot, old self) and @keeps_others(item, old self)
   }
+
+  claim @keeps_ties_in_order(item, old self)
 
   origin = @order.positions.get(item) else fail :not_ranked
   slot = @slot_for(spot) else fail :anchor_not_ranked
@@ -203,6 +207,8 @@ pub fn Ranking.tie(edit self, item: T, anchor: T) fails Refusal {
 
   claim if succeeds { @has_put(item, :tied_with(anchor), old self) }
 
+  claim @keeps_ties_in_order(item, old self)
+
   @move(item, :tied_with(anchor))
 }
 
@@ -221,6 +227,8 @@ pub fn Ranking.break_tie(edit self, item: T, side: Side) fails Refusal {
     every other: T { other == item or @place(other) != @place(item) }
   }
 
+  claim @keeps_ties_in_order(item, old self)
+
   match side {
     :ahead => @move(item, :before(item))
     :behind => @move(item, :after(item))
@@ -232,6 +240,7 @@ pub fn Ranking.remove(edit self, item: T) fails Refusal {
   claim if fails { fails :not_ranked }
   claim if fails { identical(self, old self) }
   claim not @has(item) and @keeps_others(item, old self)
+  claim @keeps_ties_in_order(item, old self)
 
   at = @order.positions.get(item) else fail :not_ranked
   @order.remove(item)
@@ -290,6 +299,25 @@ pub spec fn Ranking.keeps_others(self, item: T, earlier: Ranking<T>) -> Bool {
       a == item or b == item or @is_ahead(a, b) == earlier.is_ahead(a, b)
     }
   }
+}
+
+// Whether every other item's group lists its items as it did earlier, except that `item` is at the
+// end of one that it has joined, and is gone from one that it has left.
+pub spec fn Ranking.keeps_ties_in_order(self, item: T, earlier: Ranking<T>) -> Bool {
+  every other: T {
+    other == item or follows_on(@tie_of(other), earlier.tie_of(other), item)
+  }
+}
+
+pub spec fn follows_on<T: Equal + Exact>(now: [T], earlier: [T], item: T) -> Bool {
+  match earlier.find(item) {
+    some(at) => identical(now, if now.has(item) { earlier } else { earlier.without(at) })
+    none => identical(now, if now.has(item) { earlier + [item] } else { earlier })
+  }
+}
+
+pub spec fn Ranking.tie_of(self, item: T) -> [T] {
+  if @group_of(item) is some(group) { group.items } else { [] }
 }
 
 // Whether `item` is now at a spot that was named in the earlier ranking. That settles whether it's
