@@ -1,11 +1,14 @@
 // Compares the package with a slow model that has no groups. The model gives each item a score, and
 // works out every answer by counting.
+import random
 import ranking { Fractional, Group, Place, Ranking, Refusal, Side, Spot }
 
 // With so few items, random steps often name the same one.
-type Item = Int where 0 <= it < 6
+type Few = Int where 0 <= it < 6
 
-type Step =
+const few: List<Few> = [0, 1, 2, 3, 4, 5]
+
+type Step<Item> =
   | insert(Item, Spot<Item>)
   | move(Item, Spot<Item>)
   | tie(Item, Item)
@@ -13,10 +16,10 @@ type Step =
   | remove(Item)
 
 // A lower score is better. Between steps all scores are even, which leaves room between any two.
-data Entry { item: Item, score: Int }
+data Entry<Item> { item: Item, score: Int }
 
 // The entries are in the order in which they got their scores.
-type Model { entries: List<Entry> = [] }
+type Model<Item: Key + Copy + Owned> { entries: List<Entry<Item>> = [] }
 
 fn Model.score(self, item: Item) -> Int? {
   @entries.first_where(entry => entry.item == item)?.score
@@ -62,7 +65,7 @@ fn Model.space_out(edit self) {
   @entries = @entries.map(entry => Entry { ..entry, score: 2 * @count_ahead(entry.score) })
 }
 
-fn Model.apply(edit self, step: Step) -> Refusal? {
+fn Model.apply(edit self, step: Step<Item>) -> Refusal? {
   match step {
     :insert(item, _) if @score(item) is not none => :already_ranked
     :insert(item, spot) => @put(item, spot)
@@ -79,7 +82,7 @@ fn Model.apply(edit self, step: Step) -> Refusal? {
   }
 }
 
-fn apply(edit real: Ranking<Item>, step: Step) -> Refusal? {
+fn apply<Item: Key + Copy + Owned>(edit real: Ranking<Item>, step: Step<Item>) -> Refusal? {
   match step {
     :insert(item, spot) => real.insert(item, spot)
     :move(item, spot) => real.move(item, spot)
@@ -93,14 +96,15 @@ fn apply(edit real: Ranking<Item>, step: Step) -> Refusal? {
   none
 }
 
-fn expect_same(real: Ranking<Item>, model: Model) {
+// Looks up each of `items`, whether it's ranked or not.
+fn expect_same<Item: Key + Copy + Owned>(real: Ranking<Item>, model: Model<Item>, items: [Item]) {
   size = model.entries.size
   groups = model.groups()
   expect real.size() == size and real.groups() == groups
   expect real.to_lists() == groups.map(group => group.items)
 
   var total: Fractional = 0.0
-  for item in 0..6 {
+  for item in items {
     group = model.score(item).map(score => model.group(score))
     expect real.has(item) == (group is not none)
     expect real.group_of(item) == group and real.place(item) == group?.place
@@ -118,18 +122,18 @@ fn expect_same(real: Ranking<Item>, model: Model) {
   }
 }
 
-fn last_position(group: Group<Item>) -> Int { group.place.competition + group.items.size - 1 }
+fn last_position<Item>(group: Group<Item>) -> Int { group.place.competition + group.items.size - 1 }
 
-test "a ranking agrees with the model through any series of changes" (steps: List<Step>) {
-  var real = Ranking<Item>.new(), model = Model {}
+test "a ranking agrees with the model through any series of changes" (steps: List<Step<Few>>) {
+  var real = Ranking<Few>.new(), model = Model<Few> {}
   for step in steps {
     expect apply(edit real, step) == model.apply(step)
-    expect_same(real, model)
+    expect_same(real, model, few)
   }
 }
 
-fn every_step() -> List<Step> {
-  var spots: List<Spot<Item>> = [:first, :last], steps = List<Step>()
+fn every_step() -> List<Step<Few>> {
+  var spots: List<Spot<Few>> = [:first, :last], steps = List<Step<Few>>()
   for anchor in 0..6 {
     spots.append([:before(anchor), :after(anchor), :tied_with(anchor)])
   }
@@ -148,7 +152,7 @@ test "every change to every pattern of ties among up to five items agrees with t
 
   // Each bit says whether an item is tied with the one before it.
   ties = each(0..1 << max(size - 1, 0))
-  var start = Model {}
+  var start = Model<Few> {}
   for item in 0..size {
     is_tied = item > 0 and ((ties >> (item - 1)) & 1) == 1
     expect start.put(item, if is_tied { :tied_with(item - 1) } else { :last }) is none
@@ -156,8 +160,43 @@ test "every change to every pattern of ties among up to five items agrees with t
 
   lists = start.groups().map(group => group.items)
   for step in every_step() {
-    var real = Ranking<Item>.from_lists(lists), model = copy start
+    var real = Ranking<Few>.from_lists(lists), model = copy start
     expect apply(edit real, step) == model.apply(step)
-    expect_same(real, model)
+    expect_same(real, model, few)
   }
+}
+
+fn random_step(edit rng: random.Rng, item_count: Int) -> Step<Int> {
+  item = rng.below(item_count)
+  anchor = rng.below(item_count)
+  spots: List<Spot<Int>> = [:first, :last, :before(anchor), :after(anchor), :tied_with(anchor)]
+  spot = spots[rng.below(spots.size)]
+  match rng.below(5) {
+    0 => :insert(item, spot)
+    1 => :move(item, spot)
+    2 => :tie(item, anchor)
+    3 => :break_tie(item, Side.all[rng.below(2)])
+    else => :remove(item)
+  }
+}
+
+test "a longer ranking, with wide ties, agrees with the model" (seed: u64) {
+  // The items are shuffled, so that the order within a tie isn't their sorted order. The last ten
+  // start out unranked.
+  var rng = random.new(seed), items = List.filled_by(50, item => Int(item))
+  rng.shuffle(edit items)
+  width = each(2, 13, 40)
+  var real = Ranking<Int>.new(), model = Model<Int> {}
+  for at, item in items[..40] {
+    step: Step<Int> = :insert(item, if at % width == 0 { :last } else { :tied_with(items[at - 1]) })
+    expect apply(edit real, step) is none and model.apply(step) is none
+  }
+
+  for _ in 0..30 {
+    step = random_step(edit rng, items.size)
+    expect apply(edit real, step) == model.apply(step)
+    expect real.groups() == model.groups()
+  }
+
+  expect_same(real, model, items)
 }
