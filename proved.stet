@@ -1,6 +1,6 @@
 // The package's rules, stated as its users would see them: only in terms of what its public methods
 // return. This file is here for its proofs, and users can't import it.
-import ./ranking { Group, Ranking, are_groups }
+import ./ranking { Group, Ranking }
 
 pub proof fn no_group_is_empty(ranking: Ranking<Int>) {
   claim every group in ranking.groups() { group.items.size > 0 }
@@ -106,4 +106,11 @@ pub fn save_and_restore(ranking: Ranking<Int>) -> Ranking<Int> {
   claim succeeds and result.groups() == ranking.groups()
 
   Ranking<Int>.from_lists(ranking.to_lists())
+}
+
+pub fn reading_never_panics(ranking: Ranking<Int>, item: Int) {
+  claim never panics
+
+  _ = (ranking.size(), ranking.has(item), ranking.place(item))
+  _ = (ranking.group_of(item), ranking.groups(), ranking.to_lists())
 }

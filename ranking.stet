@@ -67,6 +67,7 @@ InvalidGroups is Shown {
 }
 
 pub fn Ranking.new() -> Ranking<T> {
+  claim never panics
   claim every item: T { not result.has(item) }
 
   Ranking { order: Order.new(), places: [] }
@@ -74,6 +75,7 @@ pub fn Ranking.new() -> Ranking<T> {
 
 // Makes a ranking from the items of each group, best first.
 pub fn Ranking.from_lists(lists: [List<T>]) -> Ranking<T> fails InvalidGroups {
+  claim never panics
   claim if succeeds { identical(result.to_lists(), lists) }
   claim if fails { not are_groups(lists) }
 
@@ -125,6 +127,8 @@ pub fn Ranking.groups(self) -> List<Group<T>> { List.filled_by(@places.size, at 
 pub fn Ranking.top(self, count: Int) -> Top<T> {
   require count >= 0
 
+  claim never panics
+
   // Those inside are the first groups, whole and with their places, and they fit within the count.
   claim result.inside.size <= @order.groups.size
   claim every at, group in result.inside { identical(group, @group_at(at)) }
@@ -155,6 +159,7 @@ pub fn Ranking.top(self, count: Int) -> Top<T> {
 
 // Adds an item that isn't ranked yet.
 pub fn Ranking.insert(edit self, take item: T, spot: Spot<T>) fails Refusal {
+  claim never panics
   claim fails == ((old self).has(old item) or not (old self).has_anchor(spot))
   claim if fails {
     if (old self).has(old item) { fails :already_ranked } else { fails :anchor_not_ranked }
@@ -175,6 +180,7 @@ pub fn Ranking.insert(edit self, take item: T, spot: Spot<T>) fails Refusal {
 
 // Moves one item. Any that it was tied with stay where they are.
 pub fn Ranking.move(edit self, item: T, spot: Spot<T>) fails Refusal {
+  claim never panics
   claim succeeds == ((old self).has(item) and (old self).has_anchor(spot))
   claim if fails {
     if (old self).has(item) { fails :anchor_not_ranked } else { fails :not_ranked }
@@ -195,6 +201,7 @@ pub fn Ranking.move(edit self, item: T, spot: Spot<T>) fails Refusal {
 
 // Moves `item` into the group of `anchor`. To tie a new item, insert it `:tied_with(anchor)`.
 pub fn Ranking.tie(edit self, item: T, anchor: T) fails Refusal {
+  claim never panics
   claim succeeds == ((old self).has(item) and (old self).has(anchor))
   claim if fails {
     if (old self).has(item) { fails :anchor_not_ranked } else { fails :not_ranked }
@@ -215,6 +222,7 @@ pub fn Ranking.tie(edit self, item: T, anchor: T) fails Refusal {
 // Gives an item a place of its own, next to those that it was tied with. If it wasn't tied, it
 // stays where it is.
 pub fn Ranking.break_tie(edit self, item: T, side: Side) fails Refusal {
+  claim never panics
   claim succeeds == (old self).has(item)
   claim if fails { fails :not_ranked }
   claim if fails { identical(self, old self) }
@@ -236,6 +244,7 @@ pub fn Ranking.break_tie(edit self, item: T, side: Side) fails Refusal {
 }
 
 pub fn Ranking.remove(edit self, item: T) fails Refusal {
+  claim never panics
   claim succeeds == (old self).has(item)
   claim if fails { fails :not_ranked }
   claim if fails { identical(self, old self) }
