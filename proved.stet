@@ -114,3 +114,23 @@ pub fn reading_never_panics(ranking: Ranking<Int>, item: Int) {
   _ = (ranking.size(), ranking.has(item), ranking.place(item))
   _ = (ranking.group_of(item), ranking.groups(), ranking.to_lists())
 }
+
+// A generic method is only proved for the item types that it's called with. This makes every call
+// that has claims, for a Text and for a record as well as for an Int.
+pub fn the_claims_cover_each_kind_of_item(number: Int, text: Text, entry: Entry) {
+  make_each_call(number)
+  make_each_call(text)
+  make_each_call(entry)
+}
+
+pub data Entry { name: Text, number: Int }
+
+fn make_each_call<T: Key + Copy + Owned>(item: T) {
+  var ranking = Ranking<T>.from_lists(Ranking<T>.new().to_lists())
+  ranking.insert(item, :first)
+  ranking.move(item, :last)
+  ranking.tie(item, item)
+  ranking.break_tie(item, :ahead)
+  ranking.remove(item)
+  _ = ranking.top(1)
+}
