@@ -101,6 +101,11 @@ pub proof fn only_certain_items_are_inside(ranking: Ranking<Int>, count: Int) {
 
 spec fn last_position(group: Group<Int>) -> Int { group.place.competition + group.items.size - 1 }
 
+// The claims of `from_lists` speak of `to_lists`, and this ties that to the other methods.
+pub proof fn the_saved_lists_are_the_groups(ranking: Ranking<Int>) {
+  claim ranking.to_lists() == ranking.groups().map(group => group.items)
+}
+
 // Saving a ranking and restoring it always succeeds, and gives the same groups and places.
 pub fn save_and_restore(ranking: Ranking<Int>) -> Ranking<Int> {
   claim succeeds and result.groups() == ranking.groups()

@@ -33,6 +33,10 @@ fn main() {
   print_table(cakes)
   print_finalists(cakes)
 
+  // Plain lists are all that has to be kept from one tasting to the next.
+  saved = cakes.to_lists()
+  cakes = Ranking<Text>.from_lists(saved)
+
   Console.print("\nAfter a second tasting, Ginger beats Carrot, and Plum is as good as Lemon.")
   cakes.break_tie("Ginger", :ahead)
   cakes.tie("Plum", "Lemon")
