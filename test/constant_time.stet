@@ -59,7 +59,7 @@ fn compare(calls: Str, short: Duration, long: Duration) {
   if long > short * max_slowdown { fail TooSlow { calls } }
 }
 
-fn main() {
+pub fn verify() {
   for width in [1, 4, long_size] {
     short = quickest(short_size, width)
     long = quickest(long_size, width)

@@ -1,5 +1,6 @@
 // Runs each kind of call on a ranking of a million items, checks the answers and prints the times.
 import ranking { Fractional, Place, Ranking }
+import ./constant_time
 
 const size = 1_000_000
 const rounds = 20
@@ -63,5 +64,7 @@ fn exercise(width: Int) {
 }
 
 fn main() {
+  // This goes first, since slow appends would take very long to reach a million items.
+  constant_time.verify()
   for width in [1, 4, size] { exercise(width) }
 }
