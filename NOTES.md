@@ -12,7 +12,11 @@
 5. Fractional places are exact, and add up to the same total as an untied ranking of that size.
 6. Inserting, moving or removing one item never changes how any two others compare.
 7. A change that's refused changes nothing.
+8. A tie lists its items in the order in which they joined it.
+9. No call panics, apart from `top` with a negative count.
 
 ## Other rules
 - Items are told apart by `==`, so two spellings of a name are two items.
 - If both the item to move and its anchor are missing, the refusal is `:not_ranked`.
+- If the item to insert is already ranked and its anchor is missing, the refusal is `:already_ranked`.
+- Tying two items that are already tied changes nothing, not even their order within the tie.

@@ -65,10 +65,25 @@ A spot is `:first`, `:last`, `:before(anchor)`, `:after(anchor)` or `:tied_with(
 - Fractional places are exact, and for n items they add up to n(n + 1) / 2.
 - `top` returns a tie whole or not at all. A group is inside exactly when it's within the cutoff however its tie is broken, and it's straddling exactly when that would decide.
 - A change puts its item where it was asked, or removes it, and never alters how any two others compare.
-- A change is refused only when its item or anchor is missing, or a new item is already ranked, and then nothing changes.
-- `from_lists` gives just the groups that it was passed, and always restores what `to_lists` returned.
-- No index is out of range.
+- A tie lists its items in the order in which they joined it. A change adds its item at the end of a tie or takes it out, and never reorders the rest.
+- A change is refused exactly when its item or anchor is missing, or a new item is already ranked. The refusal gives the right reason, and nothing changes.
+- `from_lists` gives just the groups that it was passed, or else names the first faulty group and its fault. It always restores what `to_lists` returned.
+- No call panics, apart from `top` with a negative count. So no index is out of range, no position overflows, and none of the source's three `panic` calls is ever reached, including the one for an item that's missing from its own group.
+- `size`, `has` and `place` take a bounded number of steps, however long the ranking is.
 
-The rules about what you can read back are in proved.stet, and those about changes are on the methods. The proofs are checked for rankings of Int, and some for Text too.
+The rules about what you can read back are in proved.stet, and those about changes are on the methods.
 
-Which reason a refusal gives, its message, and the order of items within a tie after a change are only tested, and the times are only measured. That a position doesn't overflow is checked at run time. The tests compare the package with a model that counts scores, on random series of changes and on every change to every pattern of ties among up to five items. test/large.stet runs a million items.
+### Where the proofs stop
+- The claims on `new`, `from_lists`, `top` and the five changes are proved for items that are Ints, Texts, or records of a Text and an Int. The rules in proved.stet are proved for Ints. Other item types run the same code, but aren't proved here.
+- They assume that Stet's standard library keeps its claims, and that memory doesn't run out.
+- The bound on steps counts a Map's lookup as constant, which it is on average.
+
+## What's only tested
+- `top` checks at run time that its count isn't negative, and a test sees it panic.
+- What the calls return is a copy, which later changes don't affect.
+- Each failure has its message.
+- Appending takes constant time. test/constant_time.stet, which test/large.stet runs, fails if appending or looking up is over ten times as slow among 50,000 items as among 200.
+
+The times of the other calls are only measured, by test/large.stet, which checks their answers on a million items.
+
+The tests also compare the package with a model that counts scores: on every change to every pattern of ties among up to five items, and on random series of changes to up to fifty items, which start in ties of up to forty.
