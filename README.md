@@ -69,20 +69,18 @@ A spot is `:first`, `:last`, `:before(anchor)`, `:after(anchor)` or `:tied_with(
 - A change is refused exactly when its item or anchor is missing, or a new item is already ranked. The refusal gives the right reason, and nothing changes.
 - `from_lists` gives just the groups that it was passed, or else names the first faulty group and its fault. It always restores what `to_lists` returned.
 - No call panics, apart from `top` with a negative count. So no index is out of range, no position overflows, and none of the source's three `panic` calls is ever reached, including the one for an item that's missing from its own group.
-- `size`, `has` and `place` take a bounded number of steps, however long the ranking is.
 
 The rules about what you can read back are in proved.stet, and those about changes are on the methods.
 
 ### Where the proofs stop
 - The claims on `new`, `from_lists`, `top` and the five changes are proved for items that are Ints, Texts, or records of a Text and an Int. The rules in proved.stet are proved for Ints. Other item types run the same code, but aren't proved here.
 - They assume that Stet's standard library keeps its claims, and that memory doesn't run out.
-- The bound on steps counts a Map's lookup as constant, which it is on average.
 
 ## What's only tested
 - `top` checks at run time that its count isn't negative, and a test sees it panic.
 - What the calls return is a copy, which later changes don't affect.
 - Each failure has its message.
-- Appending takes constant time. test/constant_time.stet, which test/large.stet runs, fails if appending or looking up is over ten times as slow among 50,000 items as among 200.
+- Appending and looking up take constant time, on average. test/constant_time.stet, which test/large.stet runs, fails if either is over ten times as slow among 50,000 items as among 200.
 
 The times of the other calls are only measured, by test/large.stet, which checks their answers on a million items.
 

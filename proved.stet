@@ -1,6 +1,5 @@
 // The package's rules, stated as its users would see them: only in terms of what its public methods
 // return. This file is here for its proofs, and users can't import it.
-import cost
 import ./ranking { Group, Ranking }
 
 pub proof fn no_group_is_empty(ranking: Ranking<Int>) {
@@ -119,13 +118,6 @@ pub fn reading_never_panics(ranking: Ranking<Int>, item: Int) {
 
   _ = (ranking.size(), ranking.has(item), ranking.place(item))
   _ = (ranking.group_of(item), ranking.groups(), ranking.to_lists())
-}
-
-// The limit doesn't depend on the ranking's size. The prover counts a Map's lookup as constant.
-pub fn looking_up_takes_constant_steps(ranking: Ranking<Int>, item: Int) {
-  claim cost.steps() <= 100
-
-  _ = (ranking.size(), ranking.has(item), ranking.place(item))
 }
 
 // A generic method is only proved for the item types that it's called with. This makes every call
