@@ -73,7 +73,7 @@ A spot is `:first`, `:last`, `:before(anchor)`, `:after(anchor)` or `:tied_with(
 The rules about what you can read back are in proved.stet, and those about changes are on the methods.
 
 ### Where the proofs stop
-- The claims on `new`, `from_lists`, `top` and the five changes are proved for items that are Ints, Texts, or records of a Text and an Int. The rules in proved.stet are proved for Ints. Other item types run the same code, but aren't proved here.
+- These rules are proved for items that are Ints, Texts, or records of a Text and an Int. Other item types run the same code, but aren't proved here.
 - They assume that Stet's standard library keeps its claims, and that memory doesn't run out.
 
 ## What's only tested

@@ -2,11 +2,11 @@
 // return. This file is here for its proofs, and users can't import it.
 import ./ranking { Group, Ranking }
 
-pub proof fn no_group_is_empty(ranking: Ranking<Int>) {
+pub proof fn no_group_is_empty<T: Key + Copy + Owned>(ranking: Ranking<T>) {
   claim every group in ranking.groups() { group.items.size > 0 }
 }
 
-pub proof fn tied_items_share_a_place(ranking: Ranking<Int>) {
+pub proof fn tied_items_share_a_place<T: Key + Copy + Owned>(ranking: Ranking<T>) {
   claim every group in ranking.groups() {
     every item in group.items {
       ranking.place(item) == group.place and ranking.group_of(item) == group
@@ -14,13 +14,13 @@ pub proof fn tied_items_share_a_place(ranking: Ranking<Int>) {
   }
 }
 
-pub proof fn every_item_is_listed(ranking: Ranking<Int>, item: Int) {
+pub proof fn every_item_is_listed<T: Key + Copy + Owned>(ranking: Ranking<T>, item: T) {
   claim ranking.has(item) == any group in ranking.groups() { group.items.has(item) }
   claim ranking.has(item) == (ranking.place(item) is not none)
   claim ranking.has(item) == (ranking.group_of(item) is not none)
 }
 
-pub proof fn no_item_is_listed_twice(ranking: Ranking<Int>) {
+pub proof fn no_item_is_listed_twice<T: Key + Copy + Owned>(ranking: Ranking<T>) {
   spec groups = ranking.groups()
 
   claim every group in groups {
@@ -35,7 +35,7 @@ pub proof fn no_item_is_listed_twice(ranking: Ranking<Int>) {
 }
 
 // A Fractional's units are tenths.
-pub proof fn places_are_counted_from_the_top(ranking: Ranking<Int>) {
+pub proof fn places_are_counted_from_the_top<T: Key + Copy + Owned>(ranking: Ranking<T>) {
   claim every at, group in ranking.groups() {
     group.place.dense == at + 1
       and group.place.competition == items_of(ranking.groups()[..at]) + 1
@@ -43,7 +43,11 @@ pub proof fn places_are_counted_from_the_top(ranking: Ranking<Int>) {
   }
 }
 
-pub proof fn the_styles_agree_on_who_is_ahead(ranking: Ranking<Int>, a: Int, b: Int) {
+pub proof fn the_styles_agree_on_who_is_ahead<T: Key + Copy + Owned>(
+  ranking: Ranking<T>,
+  a: T,
+  b: T,
+) {
   claim if ranking.place(a) is some(first) and ranking.place(b) is some(second) {
     (first.competition < second.competition) == ranking.is_ahead(a, b)
       and (first.fractional < second.fractional) == ranking.is_ahead(a, b)
@@ -51,7 +55,7 @@ pub proof fn the_styles_agree_on_who_is_ahead(ranking: Ranking<Int>, a: Int, b: 
 }
 
 // An untied ranking's places are 1, 2, … n, which add up to n(n + 1) / 2, or 5n(n + 1) tenths.
-pub proof fn fractional_places_keep_their_total(ranking: Ranking<Int>) {
+pub proof fn fractional_places_keep_their_total<T: Key + Copy + Owned>(ranking: Ranking<T>) {
   claim ranking.groups().sum(group => group.items.size) == ranking.size()
   claim ranking.groups().sum(group => group.items.size * group.place.fractional.units)
     == 5 * ranking.size() * (ranking.size() + 1)
@@ -61,7 +65,7 @@ pub proof fn fractional_places_keep_their_total(ranking: Ranking<Int>) {
   total_of_means(ranking.groups())
 }
 
-proof fn total_of_means(groups: [Group<Int>]) {
+proof fn total_of_means<T>(groups: [Group<T>]) {
   require every at, group in groups {
     group.place.fractional.units == 5 * (2 * items_of(groups[..at]) + group.items.size + 1)
   }
@@ -72,9 +76,14 @@ proof fn total_of_means(groups: [Group<Int>]) {
   if groups.size > 0 { total_of_means(groups[..groups.size - 1]) }
 }
 
-spec fn items_of(groups: [Group<Int>]) -> Int { groups.sum(group => group.items.size) }
+spec fn items_of<T>(groups: [Group<T>]) -> Int { groups.sum(group => group.items.size) }
 
-pub proof fn a_cutoff_never_hides_a_tie(ranking: Ranking<Int>, count: Int, a: Int, b: Int) {
+pub proof fn a_cutoff_never_hides_a_tie<T: Key + Copy + Owned>(
+  ranking: Ranking<T>,
+  count: Int,
+  a: T,
+  b: T,
+) {
   require count >= 0, ranking.has(a), ranking.place(a) == ranking.place(b)
 
   claim every group in ranking.top(count).inside { group.items.has(a) == group.items.has(b) }
@@ -82,7 +91,11 @@ pub proof fn a_cutoff_never_hides_a_tie(ranking: Ranking<Int>, count: Int, a: In
 }
 
 // An item is returned, as inside or as straddling, exactly when fewer than `count` are ahead of it.
-pub proof fn a_cutoff_leaves_out_no_contender(ranking: Ranking<Int>, count: Int, item: Int) {
+pub proof fn a_cutoff_leaves_out_no_contender<T: Key + Copy + Owned>(
+  ranking: Ranking<T>,
+  count: Int,
+  item: T,
+) {
   require count >= 0
 
   claim (ranking.place(item) is some(place) and place.competition <= count)
@@ -92,36 +105,36 @@ pub proof fn a_cutoff_leaves_out_no_contender(ranking: Ranking<Int>, count: Int,
 
 // However their ties were broken, those inside would stay within the cutoff, and some of those that
 // straddle it wouldn't.
-pub proof fn only_certain_items_are_inside(ranking: Ranking<Int>, count: Int) {
+pub proof fn only_certain_items_are_inside<T: Key + Copy + Owned>(ranking: Ranking<T>, count: Int) {
   require count >= 0
 
   claim every group in ranking.top(count).inside { last_position(group) <= count }
   claim if ranking.top(count).straddling is some(tie) { last_position(tie) > count }
 }
 
-spec fn last_position(group: Group<Int>) -> Int { group.place.competition + group.items.size - 1 }
+spec fn last_position<T>(group: Group<T>) -> Int { group.place.competition + group.items.size - 1 }
 
 // The claims of `from_lists` speak of `to_lists`, and this ties that to the other methods.
-pub proof fn the_saved_lists_are_the_groups(ranking: Ranking<Int>) {
+pub proof fn the_saved_lists_are_the_groups<T: Key + Copy + Owned>(ranking: Ranking<T>) {
   claim ranking.to_lists() == ranking.groups().map(group => group.items)
 }
 
 // Saving a ranking and restoring it always succeeds, and gives the same groups and places.
-pub fn save_and_restore(ranking: Ranking<Int>) -> Ranking<Int> {
+pub fn save_and_restore<T: Key + Copy + Owned>(ranking: Ranking<T>) -> Ranking<T> {
   claim succeeds and result.groups() == ranking.groups()
 
-  Ranking<Int>.from_lists(ranking.to_lists())
+  Ranking<T>.from_lists(ranking.to_lists())
 }
 
-pub fn reading_never_panics(ranking: Ranking<Int>, item: Int) {
+pub fn reading_never_panics<T: Key + Copy + Owned>(ranking: Ranking<T>, item: T) {
   claim never panics
 
   _ = (ranking.size(), ranking.has(item), ranking.place(item))
   _ = (ranking.group_of(item), ranking.groups(), ranking.to_lists())
 }
 
-// A generic method is only proved for the item types that it's called with. This makes every call
-// that has claims, for a Text and for a record as well as for an Int.
+// A generic method or rule is only proved for the item types that it's called with. This calls each
+// one that has claims, for an Int, a Text and a record. The arguments' values don't matter.
 pub fn the_claims_cover_each_kind_of_item(number: Int, text: Text, entry: Entry) {
   make_each_call(number)
   make_each_call(text)
@@ -138,4 +151,20 @@ fn make_each_call<T: Key + Copy + Owned>(item: T) {
   ranking.break_tie(item, :ahead)
   ranking.remove(item)
   _ = ranking.top(1)
+  reading_never_panics(ranking, item)
+  _ = save_and_restore(ranking)
+
+  proof {
+    no_group_is_empty(ranking)
+    tied_items_share_a_place(ranking)
+    every_item_is_listed(ranking, item)
+    no_item_is_listed_twice(ranking)
+    places_are_counted_from_the_top(ranking)
+    the_styles_agree_on_who_is_ahead(ranking, item, item)
+    fractional_places_keep_their_total(ranking)
+    if ranking.has(item) { a_cutoff_never_hides_a_tie(ranking, 1, item, item) }
+    a_cutoff_leaves_out_no_contender(ranking, 1, item)
+    only_certain_items_are_inside(ranking, 1)
+    the_saved_lists_are_the_groups(ranking)
+  }
 }
