@@ -1,6 +1,6 @@
 // The package's rules, stated as its users would see them: only in terms of what its public methods
 // return. This file is here for its proofs, and users can't import it.
-import ./ranking { Group, Ranking }
+import ./ranking { Group, Ranking, Side, Spot }
 
 pub proof fn no_group_is_empty<T: Key + Copy + Owned>(ranking: Ranking<T>) {
   claim every group in ranking.groups() { group.items.size > 0 }
@@ -133,6 +133,33 @@ pub fn reading_never_panics<T: Key + Copy + Owned>(ranking: Ranking<T>, item: T)
   _ = (ranking.group_of(item), ranking.groups(), ranking.to_lists())
 }
 
+// A method's own `claim never panics` leaves out any call that breaks its `require`. This makes the
+// calls with any arguments, so only a negative count can be left out.
+pub fn no_argument_causes_a_panic<T: Key + Copy + Owned>(edit ranking: Ranking<T>, call: Call<T>) {
+  claim never panics
+
+  match call {
+    :new => ranking = Ranking<T>.new()
+    :from_lists(lists) => ranking = Ranking<T>.from_lists(lists)
+    :top(count) => if count >= 0 { _ = ranking.top(count) }
+    :insert(item, spot) => ranking.insert(item, spot)
+    :move(item, spot) => ranking.move(item, spot)
+    :tie(item, anchor) => ranking.tie(item, anchor)
+    :break_tie(item, side) => ranking.break_tie(item, side)
+    :remove(item) => ranking.remove(item)
+  }
+}
+
+pub type Call<T> =
+  | new
+  | from_lists(List<List<T>>)
+  | top(Int)
+  | insert(T, Spot<T>)
+  | move(T, Spot<T>)
+  | tie(T, T)
+  | break_tie(T, Side)
+  | remove(T)
+
 // A generic method or rule is only proved for the item types that it's called with. This calls each
 // one that has claims, for an Int, a Text and a record. The arguments' values don't matter.
 pub fn the_claims_cover_each_kind_of_item(number: Int, text: Text, entry: Entry) {
@@ -144,13 +171,8 @@ pub fn the_claims_cover_each_kind_of_item(number: Int, text: Text, entry: Entry)
 pub data Entry { name: Text, number: Int }
 
 fn make_each_call<T: Key + Copy + Owned>(item: T) {
-  var ranking = Ranking<T>.from_lists(Ranking<T>.new().to_lists())
-  ranking.insert(item, :first)
-  ranking.move(item, :last)
-  ranking.tie(item, item)
-  ranking.break_tie(item, :ahead)
-  ranking.remove(item)
-  _ = ranking.top(1)
+  var ranking = Ranking<T>.new()
+  no_argument_causes_a_panic(edit ranking, :insert(item, :first))
   reading_never_panics(ranking, item)
   _ = save_and_restore(ranking)
 
