@@ -3,6 +3,8 @@
 ## Open questions
 - **When an item that's already in a tie is tied with another, do its old partners come along?** SPEC.md says "tie it with another", so only that item moves.
 - **Does breaking a tie order the whole group?** Here it takes one item out, and the caller says whether that goes ahead or behind. The rest stay tied, since the package has no scores to order them by.
+- **Should `top` refuse a negative count, in place of panicking?** It's treated as the caller's mistake, so a program that takes the count from a person has to check it first. A refusal would give every caller of `top` a failure to handle.
+- **Do rankings of 100,000 items or more need quick changes?** SPEC.md says "hand-arranged", so lookups take constant time and most changes go through the whole ranking. A tree would make changes quick, but lookups slower.
 
 ## Rules that must always hold
 1. Tied items have the same place, and an item that's ahead of another has a better place, in every numbering style.

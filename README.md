@@ -57,7 +57,7 @@ A `Place` has a field for each style. Here the middle two of four items are tied
 
 A spot is `:first`, `:last`, `:before(anchor)`, `:after(anchor)` or `:tied_with(anchor)`. `:before` and `:after` go past the anchor's whole group. A change that can't be made fails with a `Refusal`: `:already_ranked`, `:not_ranked` or `:anchor_not_ranked`.
 
-`size`, `has` and `place` take constant time, and so does inserting `:last` or into the last group (amortized). Other changes take time in proportion to the ranking's size, up to about 10 ms for a million items. The other calls return copies, which later changes don't affect.
+`size`, `has` and `place` take constant time, and so does inserting `:last` or into the last group (amortized). Other changes take time in proportion to the ranking's size, up to about 20 ms for a million items. So build a long ranking from the best item down, or with `from_lists`: inserting 100,000 items `:first` takes about 15 seconds. The other calls return copies, which later changes don't affect.
 
 ## What's proved
 - No group is empty, and each ranked item is in exactly one group, once.
