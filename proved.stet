@@ -176,6 +176,8 @@ fn make_each_call<T: Key + Copy + Owned>(item: T) {
   reading_never_panics(ranking, item)
   _ = save_and_restore(ranking)
 
+  // Keep these, though `stet prove --prune` removes them. Without its call here, a rule isn't
+  // proved for all three item types.
   proof {
     no_group_is_empty(ranking)
     tied_items_share_a_place(ranking)
