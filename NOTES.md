@@ -1,10 +1,7 @@
 # Notes
 
 ## Open questions
-- **When an item that's already in a tie is tied with another, do its old partners come along?** SPEC.md says "tie it with another", so only that item moves.
-- **Does breaking a tie order the whole group?** Here it takes one item out, and the caller says whether that goes ahead or behind. The rest stay tied, since the package has no scores to order them by.
-- **Should `top` refuse a negative count, in place of panicking?** It's treated as the caller's mistake, so a program that takes the count from a person has to check it first. A refusal would give every caller of `top` a failure to handle.
-- **Do rankings of 100,000 items or more need quick changes?** SPEC.md says "hand-arranged", so lookups take constant time and most changes go through the whole ranking. A tree would make changes quick, but lookups slower.
+None.
 
 ## Rules that must always hold
 1. Tied items have the same place, and an item that's ahead of another has a better place, in every numbering style.
@@ -16,9 +13,17 @@
 7. A change that's refused changes nothing.
 8. A tie lists its items in the order in which they joined it.
 9. No call panics, apart from `top` with a negative count.
+10. If no ballot puts B ahead of A, the combined result doesn't either. If some ballot also puts A ahead of B, so does the result.
+11. Totals are exact, and add up to what they would if every ballot ranked the whole field without ties.
+12. Reordering the ballots while keeping the same chair, or splitting a ballot's weight among copies of it, changes no item's place or figures.
+13. Combining leaves the ballots unchanged, and later changes to them or to the result don't alter the figures.
 
 ## Other rules
 - Items are told apart by `==`, so two spellings of a name are two items.
 - If both the item to move and its anchor are missing, the refusal is `:not_ranked`.
 - If the item to insert is already ranked and its anchor is missing, the refusal is `:already_ranked`.
 - Tying two items that are already tied changes nothing, not even their order within the tie.
+- A total that's too large to hold is refused only if none of the other refusals applies.
+- Under "complete", a blank ballot is refused unless every ballot is blank.
+- Under "last", the items that the chair's ballot leaves out are one tie there too, so the chair puts them behind any equal item that it names.
+- When the chair splits a set of equal items, it has decided every one of them, even one whose place number stays the same.
