@@ -1,0 +1,112 @@
+// Combines several rankings, called ballots, into one.
+//
+// The field is every item that's on any ballot. Items are met by reading the ballots in order, each
+// from its best item down.
+
+pub module
+
+must only panic explicitly
+
+import ./places { Fractional }
+import ./ranking { Ranking }
+import ./tally { Mark, max_weight }
+
+// A ballot counts as many times as its weight.
+pub data Ballot<T: Key + Copy + Owned> { ranking: Ranking<T>, weight: Int = 1 }
+
+// What explains an item's place in the result.
+pub data Figures {
+  // The sum of its fractional places, each times its ballot's weight.
+  total: Fractional,
+}
+
+// The figures record the count, so changing the ranking doesn't alter them.
+pub type Outcome<T: Key + Copy + Owned> {
+  pub ranking: Ranking<T>,
+  figures_by_item: Map<T, Figures>,
+}
+
+// Returns none if the item isn't in the field.
+pub fn Outcome.figures(self, item: T) -> Figures? { @figures_by_item.get(item) }
+
+// Why ballots weren't combined. The first of these that applies is given. A number is the index of
+// the first ballot that's at fault, and the item is the first met of those that it lacks.
+pub type CannotCombine<T> =
+  | weight_too_low(Int)
+  | weights_too_large
+  | incomplete_ballot(Int, T)
+  | total_too_large
+
+CannotCombine<T: Shown> is Shown {
+  fn text(self) -> Text {
+    match self {
+      :weight_too_low(at) => "the ballot at index {at} has a weight below 1"
+      :weights_too_large => "the weights add up to more than {max_weight.with_commas()}"
+      :incomplete_ballot(at, item) => "the ballot at index {at} lacks {item}"
+      :total_too_large => "an item's total is too large to hold exactly"
+    }
+  }
+}
+
+// Ranks the field. A tie lists its items in the order in which they were first met.
+pub fn combine<T: Key + Copy + Owned>(ballots: [Ballot<T>]) -> Outcome<T> fails CannotCombine<T> {
+  check_weights(ballots)
+  field = marks_by_item(ballots)
+  check_complete(ballots, field.keys())
+
+  var figures_by_item = Map<T, Figures>()
+  for item, marks in field {
+    figures_by_item[item] = Figures { total: tally.total(marks) else fail :total_too_large }
+  }
+
+  Outcome { ranking: ranked(figures_by_item), figures_by_item }
+}
+
+fn check_weights<T: Key + Copy + Owned>(ballots: [Ballot<T>]) fails CannotCombine<T> {
+  if ballots.find_where(ballot => ballot.weight < 1) is some(at) { fail :weight_too_low(at) }
+
+  var room = max_weight
+  for ballot in ballots {
+    if ballot.weight > room { fail :weights_too_large }
+    room -= ballot.weight
+  }
+}
+
+fn check_complete<T: Key + Copy + Owned>(ballots: [Ballot<T>], field: [T]) fails CannotCombine<T> {
+  for at, ballot in ballots {
+    for item in field {
+      if not ballot.ranking.has(item) { fail :incomplete_ballot(at, item) }
+    }
+  }
+}
+
+// Returns the field, in the order in which it's met, with a mark from each ballot that names an
+// item.
+fn marks_by_item<T: Key + Copy + Owned>(ballots: [Ballot<T>]) -> Map<T, List<Mark>> {
+  var field = Map<T, List<Mark>>()
+  for ballot in ballots {
+    for group in ballot.ranking.groups() {
+      mark = Mark { weight: ballot.weight, place: group.place.fractional }
+      for item in group.items { field.get_or_insert(item, []).push(mark) }
+    }
+  }
+
+  field
+}
+
+// The sort is stable, so a tie keeps the map's order.
+fn ranked<T: Key + Copy + Owned>(figures_by_item: Map<T, Figures>) -> Ranking<T> {
+  entries = figures_by_item.entry_list().sorted_by(entry => entry.value.total)
+  var result = Ranking<T>.new()
+  for at, entry in entries {
+    is_tied = at > 0 and entries[at - 1].value == entry.value
+    result.insert(
+      entry.key,
+      if is_tied { :tied_with(entries[at - 1].key) } else { :last },
+    ) catch _ {
+      panic("each item is added once, after the one that it's tied with")
+    }
+  }
+
+  result
+}

@@ -1,0 +1,90 @@
+// Builds a ballot from text such as "A, B=C, D", in which B and C are tied.
+fn ballot(layout: Str, weight: Int = 1) -> Ballot<Text> {
+  lists = layout.words().map(group => group.trim_suffix(",").split('=').map(name => Text(name)))
+  Ballot { ranking: Ranking<Text>.from_lists(lists), weight }
+}
+
+fn layout_of(outcome: Outcome<Text>) -> Text {
+  outcome.ranking.to_lists().map(items => items.join("=")).join(", ")
+}
+
+fn figures_of(outcome: Outcome<Text>, items: Str) -> List<Figures> {
+  items.words().map(item => outcome.figures(item) else panic("{item} has figures"))
+}
+
+fn totals(outcome: Outcome<Text>, items: Str) -> List<Fractional> {
+  figures_of(outcome, items).map(figures => figures.total)
+}
+
+test "three ballots are combined by their fractional places" {
+  outcome = combine([ballot("A, B=C, D"), ballot("B, A, C, D"), ballot("A=C, B, D")])
+  expect layout_of(outcome) == "A, B, C, D"
+  expect totals(outcome, "A B C D") == [4.5, 6.5, 7.0, 12.0]
+  expect outcome.figures("E") is none
+}
+
+test "the result can be cut off and changed, and the figures stay as they were counted" {
+  var outcome = combine([ballot("A, B, C, D, E", 3), ballot("B, C, D, E, A", 2)])
+  expect layout_of(outcome) == "B, A=C, D, E"
+  expect totals(outcome, "A B C D E") == [13.0, 8.0, 13.0, 18.0, 23.0]
+
+  top = outcome.ranking.top(2)
+  expect top.inside.map(group => group.items) == [["B"]] and top.places_left == 1
+  expect top.straddling is some(tie) and tie.items == ["A", "C"]
+
+  outcome.ranking.break_tie("C", :ahead)
+  outcome.ranking.remove("B")
+  expect layout_of(outcome) == "C, A, D, E"
+  expect totals(outcome, "A B C") == [13.0, 8.0, 13.0]
+}
+
+test "a tie lists its items in the order in which they were first met" {
+  outcome = combine([ballot("C, A=B, D"), ballot("B=A, C, D")])
+  expect layout_of(outcome) == "C=A=B, D"
+  expect totals(outcome, "A B C") == [4.0, 4.0, 4.0]
+}
+
+test "totals are exact when the weights add up to the limit" {
+  outcome = combine([ballot("A, B=C", 999_999_999), ballot("C, B, A")])
+  expect layout_of(outcome) == "A, C, B"
+  expect totals(outcome, "A B C") == [1_000_000_002.0, 2_499_999_999.5, 2_499_999_998.5]
+}
+
+test "no ballots, or only blank ones, give an empty ranking" {
+  outcome = combine(List.filled(each(0, 2), ballot("")))
+  expect outcome.ranking.size() == 0 and outcome.figures("A") is none
+}
+
+// These ballots are incomplete too, which is the last thing to be refused.
+fn combine_weighted(a: Int, b: Int, c: Int) -> Outcome<Text> {
+  combine([ballot("A", a), ballot("B", b), ballot("C", c)])
+}
+
+const largest = Int.max_value()
+
+expect combine_weighted(1, 0, -1) fails :weight_too_low(1)
+expect combine_weighted(largest, largest, Int.min_value()) fails :weight_too_low(2)
+expect combine_weighted(1_000_000_000, 1, 1) fails :weights_too_large
+expect combine_weighted(999_999_999, 1, 1) fails :weights_too_large
+expect combine_weighted(largest, largest, largest) fails :weights_too_large
+
+test "the first ballot to lack an item is refused, for the first met of those that it lacks" {
+  expect combine([
+    ballot("A, B"),
+    ballot("C"),
+    ballot(""),
+    ballot("D, A"),
+  ]) fails :incomplete_ballot(0, "C")
+  expect combine([ballot("D=C, B, A"), ballot("A, B"), ballot("A")]) fails :incomplete_ballot(
+    1,
+    "D",
+  )
+  expect combine([ballot(""), ballot("B, A")]) fails :incomplete_ballot(0, "B")
+}
+
+fn message(refusal: CannotCombine<Text>) -> Text { "{refusal}" }
+
+expect message(:weight_too_low(1)) == "the ballot at index 1 has a weight below 1"
+expect message(:weights_too_large) == "the weights add up to more than 1,000,000,000"
+expect message(:incomplete_ballot(0, "C")) == "the ballot at index 0 lacks C"
+expect message(:total_too_large) == "an item's total is too large to hold exactly"
