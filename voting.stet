@@ -9,10 +9,14 @@ must only panic explicitly
 
 import ./places { Fractional }
 import ./ranking { Ranking }
-import ./tally { Mark, max_weight }
+import ./tally { Mark, Tally, Voter, max_weight }
 
 // A ballot counts as many times as its weight.
 pub data Ballot<T: Key + Copy + Owned> { ranking: Ranking<T>, weight: Int = 1 }
+
+// The rule for the items that a ballot leaves out. `complete` refuses such a ballot, and `last`
+// counts them as one tie, behind all that it names.
+pub type LeftOut = complete | last
 
 // What explains an item's place in the result.
 pub data Figures {
@@ -49,14 +53,16 @@ CannotCombine<T: Shown> is Shown {
 }
 
 // Ranks the field. A tie lists its items in the order in which they were first met.
-pub fn combine<T: Key + Copy + Owned>(ballots: [Ballot<T>]) -> Outcome<T> fails CannotCombine<T> {
+pub fn combine<T: Key + Copy + Owned>(ballots: [Ballot<T>], left_out: LeftOut) -> Outcome<T>
+    fails CannotCombine<T> {
   check_weights(ballots)
   field = marks_by_item(ballots)
-  check_complete(ballots, field.keys())
+  if left_out is :complete { check_complete(ballots, field.keys()) }
 
+  count = Tally.new(ballots.map(ballot => ballot.voter()), field.size)
   var figures_by_item = Map<T, Figures>()
   for item, marks in field {
-    figures_by_item[item] = Figures { total: tally.total(marks) else fail :total_too_large }
+    figures_by_item[item] = Figures { total: count.total(marks) else fail :total_too_large }
   }
 
   Outcome { ranking: ranked(figures_by_item), figures_by_item }
@@ -80,13 +86,19 @@ fn check_complete<T: Key + Copy + Owned>(ballots: [Ballot<T>], field: [T]) fails
   }
 }
 
+fn Ballot.voter(self) -> Voter {
+  require 1 <= @weight <= max_weight
+
+  Voter { weight: @weight, size: @ranking.size() }
+}
+
 // Returns the field, in the order in which it's met, with a mark from each ballot that names an
 // item.
 fn marks_by_item<T: Key + Copy + Owned>(ballots: [Ballot<T>]) -> Map<T, List<Mark>> {
   var field = Map<T, List<Mark>>()
   for ballot in ballots {
     for group in ballot.ranking.groups() {
-      mark = Mark { weight: ballot.weight, place: group.place.fractional }
+      mark = Mark { voter: ballot.voter(), place: group.place.fractional }
       for item in group.items { field.get_or_insert(item, []).push(mark) }
     }
   }

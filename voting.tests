@@ -17,14 +17,14 @@ fn totals(outcome: Outcome<Text>, items: Str) -> List<Fractional> {
 }
 
 test "three ballots are combined by their fractional places" {
-  outcome = combine([ballot("A, B=C, D"), ballot("B, A, C, D"), ballot("A=C, B, D")])
+  outcome = combine([ballot("A, B=C, D"), ballot("B, A, C, D"), ballot("A=C, B, D")], :complete)
   expect layout_of(outcome) == "A, B, C, D"
   expect totals(outcome, "A B C D") == [4.5, 6.5, 7.0, 12.0]
   expect outcome.figures("E") is none
 }
 
 test "the result can be cut off and changed, and the figures stay as they were counted" {
-  var outcome = combine([ballot("A, B, C, D, E", 3), ballot("B, C, D, E, A", 2)])
+  var outcome = combine([ballot("A, B, C, D, E", 3), ballot("B, C, D, E, A", 2)], :complete)
   expect layout_of(outcome) == "B, A=C, D, E"
   expect totals(outcome, "A B C D E") == [13.0, 8.0, 13.0, 18.0, 23.0]
 
@@ -39,25 +39,31 @@ test "the result can be cut off and changed, and the figures stay as they were c
 }
 
 test "a tie lists its items in the order in which they were first met" {
-  outcome = combine([ballot("C, A=B, D"), ballot("B=A, C, D")])
+  outcome = combine([ballot("C, A=B, D"), ballot("B=A, C, D")], :complete)
   expect layout_of(outcome) == "C=A=B, D"
   expect totals(outcome, "A B C") == [4.0, 4.0, 4.0]
 }
 
 test "totals are exact when the weights add up to the limit" {
-  outcome = combine([ballot("A, B=C", 999_999_999), ballot("C, B, A")])
+  outcome = combine([ballot("A, B=C", 999_999_999), ballot("C, B, A")], :complete)
   expect layout_of(outcome) == "A, C, B"
   expect totals(outcome, "A B C") == [1_000_000_002.0, 2_499_999_999.5, 2_499_999_998.5]
 }
 
+test "under the rule 'last', what a ballot leaves out is one tie behind all that it names" {
+  outcome = combine([ballot("A, B"), ballot("C"), ballot(""), ballot("D, A")], :last)
+  expect layout_of(outcome) == "A, D, C, B"
+  expect totals(outcome, "A B C D") == [8.5, 11.0, 10.5, 10.0]
+}
+
 test "no ballots, or only blank ones, give an empty ranking" {
-  outcome = combine(List.filled(each(0, 2), ballot("")))
+  outcome = combine(List.filled(each(0, 2), ballot("")), each(LeftOut.all))
   expect outcome.ranking.size() == 0 and outcome.figures("A") is none
 }
 
 // These ballots are incomplete too, which is the last thing to be refused.
 fn combine_weighted(a: Int, b: Int, c: Int) -> Outcome<Text> {
-  combine([ballot("A", a), ballot("B", b), ballot("C", c)])
+  combine([ballot("A", a), ballot("B", b), ballot("C", c)], :complete)
 }
 
 const largest = Int.max_value()
@@ -69,17 +75,15 @@ expect combine_weighted(999_999_999, 1, 1) fails :weights_too_large
 expect combine_weighted(largest, largest, largest) fails :weights_too_large
 
 test "the first ballot to lack an item is refused, for the first met of those that it lacks" {
-  expect combine([
-    ballot("A, B"),
-    ballot("C"),
-    ballot(""),
-    ballot("D, A"),
-  ]) fails :incomplete_ballot(0, "C")
-  expect combine([ballot("D=C, B, A"), ballot("A, B"), ballot("A")]) fails :incomplete_ballot(
-    1,
-    "D",
-  )
-  expect combine([ballot(""), ballot("B, A")]) fails :incomplete_ballot(0, "B")
+  expect combine(
+    [ballot("A, B"), ballot("C"), ballot(""), ballot("D, A")],
+    :complete,
+  ) fails :incomplete_ballot(0, "C")
+  expect combine(
+    [ballot("D=C, B, A"), ballot("A, B"), ballot("A")],
+    :complete,
+  ) fails :incomplete_ballot(1, "D")
+  expect combine([ballot(""), ballot("B, A")], :complete) fails :incomplete_ballot(0, "B")
 }
 
 fn message(refusal: CannotCombine<Text>) -> Text { "{refusal}" }
