@@ -16,16 +16,26 @@ pub data Voter { weight: Weight, size: Size }
 // The place that one ballot gives an item that it names.
 pub data Mark { voter: Voter, place: Fractional }
 
-// Its places and totals are in tenths, which are a Fractional's units.
-pub type Tally { field_size: Size, left_out_total: i128 }
+pub type Tally {
+  field_size: Size,
+  // The weight of all the ballots.
+  weight: Int,
+  // For each size, the weight of the ballots that name more items. It ends where there are none.
+  weight_over: List<Int>,
+  // The total of an item that every ballot leaves out, in tenths, which are a Fractional's units.
+  left_out_total: i128,
+}
 
 pub fn Tally.new(voters: [Voter], field_size: Size) -> Tally {
-  var left_out_total: i128 = 0
+  var weight = 0, weight_over = List<Int>(), left_out_total: i128 = 0
   for voter in voters {
+    weight += voter.weight
+    weight_over.grow_to(voter.size, 0)
+    for size in 0..voter.size { weight_over[size] += voter.weight }
     left_out_total += i128(voter.weight) * left_out_place(voter.size, field_size).units
   }
 
-  Tally { field_size, left_out_total }
+  Tally { field_size, weight, weight_over, left_out_total }
 }
 
 // Returns none if the total is too large for a Fractional.
@@ -37,6 +47,34 @@ pub fn Tally.total(self, marks: [Mark]) -> Fractional? {
   }
 
   Fractional.units(try Int.of(tenths))
+}
+
+// Returns the best place that has the support of more than half of the weight. Support only grows
+// toward the end of the field, where it's complete, so this can bisect.
+pub fn Tally.majority_place(self, marks: [Mark]) -> Fractional {
+  var too_good = 0, good_enough = 10 * @field_size
+  while good_enough - too_good > 1 {
+    tenths = (too_good + good_enough) / 2
+    if 2 * @support(marks, Fractional.units(tenths)) > @weight {
+      good_enough = tenths
+    } else {
+      too_good = tenths
+    }
+  }
+
+  Fractional.units(good_enough)
+}
+
+// Returns the weight of the ballots that put an item at this place or better.
+fn Tally.support(self, marks: [Mark], place: Fractional) -> Int {
+  // A ballot of up to this size gives such a place even to the items that it leaves out.
+  short = place.units / 5 - 1 - @field_size
+  var weight = if short < 0 { 0 } else { @weight - (@weight_over.get(short) else 0) }
+  for mark in marks {
+    if mark.voter.size > short and mark.place <= place { weight += mark.voter.weight }
+  }
+
+  weight
 }
 
 // The items that a ballot leaves out share the positions after its own, to the end of the field.

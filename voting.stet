@@ -8,11 +8,15 @@ pub module
 must only panic explicitly
 
 import ./places { Fractional }
-import ./ranking { Ranking }
+import ./ranking { Ranking, Spot }
 import ./tally { Mark, Tally, Voter, max_weight }
 
 // A ballot counts as many times as its weight.
 pub data Ballot<T: Key + Copy + Owned> { ranking: Ranking<T>, weight: Int = 1 }
+
+// `by_total` puts the lower total ahead. `by_majority` puts the lower majority place ahead, and
+// uses the total only between equal ones, so one hostile judge can't sink everyone else's winner.
+pub type Method = by_total | by_majority
 
 // The rule for the items that a ballot leaves out. `complete` refuses such a ballot, and `last`
 // counts them as one tie, behind all that it names.
@@ -22,6 +26,8 @@ pub type LeftOut = complete | last
 pub data Figures {
   // The sum of its fractional places, each times its ballot's weight.
   total: Fractional,
+  // The best place such that ballots with more than half of all the weight put it there or better.
+  majority_place: Fractional,
 }
 
 // The figures record the count, so changing the ranking doesn't alter them.
@@ -53,8 +59,11 @@ CannotCombine<T: Shown> is Shown {
 }
 
 // Ranks the field. A tie lists its items in the order in which they were first met.
-pub fn combine<T: Key + Copy + Owned>(ballots: [Ballot<T>], left_out: LeftOut) -> Outcome<T>
-    fails CannotCombine<T> {
+pub fn combine<T: Key + Copy + Owned>(
+  ballots: [Ballot<T>],
+  method: Method,
+  left_out: LeftOut,
+) -> Outcome<T> fails CannotCombine<T> {
   check_weights(ballots)
   field = marks_by_item(ballots)
   if left_out is :complete { check_complete(ballots, field.keys()) }
@@ -62,10 +71,13 @@ pub fn combine<T: Key + Copy + Owned>(ballots: [Ballot<T>], left_out: LeftOut) -
   count = Tally.new(ballots.map(ballot => ballot.voter()), field.size)
   var figures_by_item = Map<T, Figures>()
   for item, marks in field {
-    figures_by_item[item] = Figures { total: count.total(marks) else fail :total_too_large }
+    figures_by_item[item] = Figures {
+      total: count.total(marks) else fail :total_too_large,
+      majority_place: count.majority_place(marks),
+    }
   }
 
-  Outcome { ranking: ranked(figures_by_item), figures_by_item }
+  Outcome { ranking: ranked(figures_by_item, method), figures_by_item }
 }
 
 fn check_weights<T: Key + Copy + Owned>(ballots: [Ballot<T>]) fails CannotCombine<T> {
@@ -106,18 +118,24 @@ fn marks_by_item<T: Key + Copy + Owned>(ballots: [Ballot<T>]) -> Map<T, List<Mar
   field
 }
 
+// A lower score is better, and the method finds two items equal if their scores are.
+type Score = (Fractional, Fractional)
+
+fn Figures.score(self, method: Method) -> Score {
+  match method {
+    :by_total => (@total, 0)
+    :by_majority => (@majority_place, @total)
+  }
+}
+
 // The sort is stable, so a tie keeps the map's order.
-fn ranked<T: Key + Copy + Owned>(figures_by_item: Map<T, Figures>) -> Ranking<T> {
-  entries = figures_by_item.entry_list().sorted_by(entry => entry.value.total)
+fn ranked<T: Key + Copy + Owned>(figures_by_item: Map<T, Figures>, method: Method) -> Ranking<T> {
+  entries = figures_by_item.entry_list().sorted_by(entry => entry.value.score(method))
   var result = Ranking<T>.new()
   for at, entry in entries {
-    is_tied = at > 0 and entries[at - 1].value == entry.value
-    result.insert(
-      entry.key,
-      if is_tied { :tied_with(entries[at - 1].key) } else { :last },
-    ) catch _ {
-      panic("each item is added once, after the one that it's tied with")
-    }
+    is_tied = at > 0 and entries[at - 1].value.score(method) == entry.value.score(method)
+    spot: Spot<T> = if is_tied { :tied_with(entries[at - 1].key) } else { :last }
+    result.insert(entry.key, spot) catch _ { panic("each item is added once, after its anchor") }
   }
 
   result

@@ -16,15 +16,39 @@ fn totals(outcome: Outcome<Text>, items: Str) -> List<Fractional> {
   figures_of(outcome, items).map(figures => figures.total)
 }
 
+fn majority_places(outcome: Outcome<Text>, items: Str) -> List<Fractional> {
+  figures_of(outcome, items).map(figures => figures.majority_place)
+}
+
 test "three ballots are combined by their fractional places" {
-  outcome = combine([ballot("A, B=C, D"), ballot("B, A, C, D"), ballot("A=C, B, D")], :complete)
+  ballots = [ballot("A, B=C, D"), ballot("B, A, C, D"), ballot("A=C, B, D")]
+  outcome = combine(ballots, each(Method.all), :complete)
   expect layout_of(outcome) == "A, B, C, D"
   expect totals(outcome, "A B C D") == [4.5, 6.5, 7.0, 12.0]
+  expect majority_places(outcome, "A B C D") == [1.5, 2.5, 2.5, 4.0]
   expect outcome.figures("E") is none
 }
 
+test "by majority, a hostile minority can't sink the winner" {
+  ballots = [ballot("A, B, C, D, E", 3), ballot("B, C, D, E, A", 2)]
+  method = each(Method.all)
+  outcome = combine(ballots, method, :complete)
+  expect layout_of(outcome) == if method is :by_total { "B, A=C, D, E" } else { "A, B, C, D, E" }
+  expect totals(outcome, "A B C D E") == [13.0, 8.0, 13.0, 18.0, 23.0]
+  expect majority_places(outcome, "A B C D E") == [1.0, 2.0, 3.0, 4.0, 5.0]
+}
+
+test "exactly half of the weight is no majority" {
+  ballots = [ballot("A, B, C"), ballot("C, B, A")]
+  method = each(Method.all)
+  outcome = combine(ballots, method, :complete)
+  expect layout_of(outcome) == if method is :by_total { "A=B=C" } else { "B, A=C" }
+  expect majority_places(outcome, "A B C") == [3.0, 2.0, 3.0]
+}
+
 test "the result can be cut off and changed, and the figures stay as they were counted" {
-  var outcome = combine([ballot("A, B, C, D, E", 3), ballot("B, C, D, E, A", 2)], :complete)
+  var outcome =
+    combine([ballot("A, B, C, D, E", 3), ballot("B, C, D, E, A", 2)], :by_total, :complete)
   expect layout_of(outcome) == "B, A=C, D, E"
   expect totals(outcome, "A B C D E") == [13.0, 8.0, 13.0, 18.0, 23.0]
 
@@ -39,31 +63,33 @@ test "the result can be cut off and changed, and the figures stay as they were c
 }
 
 test "a tie lists its items in the order in which they were first met" {
-  outcome = combine([ballot("C, A=B, D"), ballot("B=A, C, D")], :complete)
+  outcome = combine([ballot("C, A=B, D"), ballot("B=A, C, D")], :by_total, :complete)
   expect layout_of(outcome) == "C=A=B, D"
   expect totals(outcome, "A B C") == [4.0, 4.0, 4.0]
 }
 
 test "totals are exact when the weights add up to the limit" {
-  outcome = combine([ballot("A, B=C", 999_999_999), ballot("C, B, A")], :complete)
+  outcome = combine([ballot("A, B=C", 999_999_999), ballot("C, B, A")], each(Method.all), :complete)
   expect layout_of(outcome) == "A, C, B"
   expect totals(outcome, "A B C") == [1_000_000_002.0, 2_499_999_999.5, 2_499_999_998.5]
 }
 
 test "under the rule 'last', what a ballot leaves out is one tie behind all that it names" {
-  outcome = combine([ballot("A, B"), ballot("C"), ballot(""), ballot("D, A")], :last)
-  expect layout_of(outcome) == "A, D, C, B"
+  method = each(Method.all)
+  outcome = combine([ballot("A, B"), ballot("C"), ballot(""), ballot("D, A")], method, :last)
+  expect layout_of(outcome) == if method is :by_total { "A, D, C, B" } else { "A, D, B, C" }
   expect totals(outcome, "A B C D") == [8.5, 11.0, 10.5, 10.0]
+  expect majority_places(outcome, "A B C D") == [2.5, 3.0, 3.5, 3.0]
 }
 
 test "no ballots, or only blank ones, give an empty ranking" {
-  outcome = combine(List.filled(each(0, 2), ballot("")), each(LeftOut.all))
+  outcome = combine(List.filled(each(0, 2), ballot("")), each(Method.all), each(LeftOut.all))
   expect outcome.ranking.size() == 0 and outcome.figures("A") is none
 }
 
 // These ballots are incomplete too, which is the last thing to be refused.
 fn combine_weighted(a: Int, b: Int, c: Int) -> Outcome<Text> {
-  combine([ballot("A", a), ballot("B", b), ballot("C", c)], :complete)
+  combine([ballot("A", a), ballot("B", b), ballot("C", c)], :by_total, :complete)
 }
 
 const largest = Int.max_value()
@@ -74,17 +100,14 @@ expect combine_weighted(1_000_000_000, 1, 1) fails :weights_too_large
 expect combine_weighted(999_999_999, 1, 1) fails :weights_too_large
 expect combine_weighted(largest, largest, largest) fails :weights_too_large
 
-test "the first ballot to lack an item is refused, for the first met of those that it lacks" {
-  expect combine(
-    [ballot("A, B"), ballot("C"), ballot(""), ballot("D, A")],
-    :complete,
-  ) fails :incomplete_ballot(0, "C")
-  expect combine(
-    [ballot("D=C, B, A"), ballot("A, B"), ballot("A")],
-    :complete,
-  ) fails :incomplete_ballot(1, "D")
-  expect combine([ballot(""), ballot("B, A")], :complete) fails :incomplete_ballot(0, "B")
+fn combine_complete(layouts: [Str]) -> Outcome<Text> {
+  combine(layouts.map(layout => ballot(layout)), :by_total, :complete)
 }
+
+// The first ballot to lack an item is refused, for the first met of those that it lacks.
+expect combine_complete(["A, B", "C", "", "D, A"]) fails :incomplete_ballot(0, "C")
+expect combine_complete(["D=C, B, A", "A, B", "A"]) fails :incomplete_ballot(1, "D")
+expect combine_complete(["", "B, A"]) fails :incomplete_ballot(0, "B")
 
 fn message(refusal: CannotCombine<Text>) -> Text { "{refusal}" }
 
