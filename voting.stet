@@ -8,8 +8,9 @@ pub module
 must only panic explicitly
 
 import ./places { Fractional }
-import ./ranking { Ranking, Spot }
-import ./tally { Mark, Tally, Voter, max_weight }
+import ./ranking { Ranking }
+import ./standings { Score, Standing, ranked, scores_split_by_chair }
+import ./tally { Mark, Tally, Voter, left_out_place, max_weight }
 
 // A ballot counts as many times as its weight.
 pub data Ballot<T: Key + Copy + Owned> { ranking: Ranking<T>, weight: Int = 1 }
@@ -28,6 +29,8 @@ pub data Figures {
   total: Fractional,
   // The best place such that ballots with more than half of all the weight put it there or better.
   majority_place: Fractional,
+  // Whether the chair's ballot separated it from at least one item that the method found equal.
+  is_decided_by_chair: Bool = false,
 }
 
 // The figures record the count, so changing the ranking doesn't alter them.
@@ -44,6 +47,7 @@ pub fn Outcome.figures(self, item: T) -> Figures? { @figures_by_item.get(item) }
 pub type CannotCombine<T> =
   | weight_too_low(Int)
   | weights_too_large
+  | no_such_chair
   | incomplete_ballot(Int, T)
   | total_too_large
 
@@ -52,32 +56,42 @@ CannotCombine<T: Shown> is Shown {
     match self {
       :weight_too_low(at) => "the ballot at index {at} has a weight below 1"
       :weights_too_large => "the weights add up to more than {max_weight.with_commas()}"
+      :no_such_chair => "the chair's index is no ballot's"
       :incomplete_ballot(at, item) => "the ballot at index {at} lacks {item}"
       :total_too_large => "an item's total is too large to hold exactly"
     }
   }
 }
 
-// Ranks the field. A tie lists its items in the order in which they were first met.
+// Ranks the field. Items that the method finds equal are tied, unless `chair` is the index of a
+// ballot that separates them. A tie lists its items in the order in which they were first met.
 pub fn combine<T: Key + Copy + Owned>(
   ballots: [Ballot<T>],
   method: Method,
   left_out: LeftOut,
+  chair: Int? = none,
 ) -> Outcome<T> fails CannotCombine<T> {
   check_weights(ballots)
+  if chair is some(at) and not 0 <= at < ballots.size { fail :no_such_chair }
   field = marks_by_item(ballots)
   if left_out is :complete { check_complete(ballots, field.keys()) }
 
   count = Tally.new(ballots.map(ballot => ballot.voter()), field.size)
-  var figures_by_item = Map<T, Figures>()
+  var figures_by_item = Map<T, Figures>(), standing_by_item = Map<T, Standing>()
   for item, marks in field {
-    figures_by_item[item] = Figures {
-      total: count.total(marks) else fail :total_too_large,
-      majority_place: count.majority_place(marks),
-    }
+    total = count.total(marks) else fail :total_too_large
+    figures = Figures { total, majority_place: count.majority_place(marks) }
+    chair_place = if chair is some(at) { ballots[at].place_of(item, field.size) } else { 0 }
+    figures_by_item[item] = figures
+    standing_by_item[item] = Standing { score: figures.score(method), chair_place }
   }
 
-  Outcome { ranking: ranked(figures_by_item, method), figures_by_item }
+  split = scores_split_by_chair(standing_by_item.values())
+  for _, edit figures in figures_by_item {
+    figures.is_decided_by_chair = split.has(figures.score(method))
+  }
+
+  Outcome { ranking: ranked(standing_by_item), figures_by_item }
 }
 
 fn check_weights<T: Key + Copy + Owned>(ballots: [Ballot<T>]) fails CannotCombine<T> {
@@ -104,6 +118,10 @@ fn Ballot.voter(self) -> Voter {
   Voter { weight: @weight, size: @ranking.size() }
 }
 
+fn Ballot.place_of(self, item: T, field_size: Size) -> Fractional {
+  @ranking.place(item)?.fractional else left_out_place(@ranking.size(), field_size)
+}
+
 // Returns the field, in the order in which it's met, with a mark from each ballot that names an
 // item.
 fn marks_by_item<T: Key + Copy + Owned>(ballots: [Ballot<T>]) -> Map<T, List<Mark>> {
@@ -118,25 +136,9 @@ fn marks_by_item<T: Key + Copy + Owned>(ballots: [Ballot<T>]) -> Map<T, List<Mar
   field
 }
 
-// A lower score is better, and the method finds two items equal if their scores are.
-type Score = (Fractional, Fractional)
-
 fn Figures.score(self, method: Method) -> Score {
   match method {
     :by_total => (@total, 0)
     :by_majority => (@majority_place, @total)
   }
-}
-
-// The sort is stable, so a tie keeps the map's order.
-fn ranked<T: Key + Copy + Owned>(figures_by_item: Map<T, Figures>, method: Method) -> Ranking<T> {
-  entries = figures_by_item.entry_list().sorted_by(entry => entry.value.score(method))
-  var result = Ranking<T>.new()
-  for at, entry in entries {
-    is_tied = at > 0 and entries[at - 1].value.score(method) == entry.value.score(method)
-    spot: Spot<T> = if is_tied { :tied_with(entries[at - 1].key) } else { :last }
-    result.insert(entry.key, spot) catch _ { panic("each item is added once, after its anchor") }
-  }
-
-  result
 }

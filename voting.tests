@@ -20,12 +20,17 @@ fn majority_places(outcome: Outcome<Text>, items: Str) -> List<Fractional> {
   figures_of(outcome, items).map(figures => figures.majority_place)
 }
 
+fn decided_by_chair(outcome: Outcome<Text>, items: Str) -> Text {
+  items.words().filter(item => figures_of(outcome, item)[0].is_decided_by_chair).join(" ")
+}
+
 test "three ballots are combined by their fractional places" {
   ballots = [ballot("A, B=C, D"), ballot("B, A, C, D"), ballot("A=C, B, D")]
   outcome = combine(ballots, each(Method.all), :complete)
   expect layout_of(outcome) == "A, B, C, D"
   expect totals(outcome, "A B C D") == [4.5, 6.5, 7.0, 12.0]
   expect majority_places(outcome, "A B C D") == [1.5, 2.5, 2.5, 4.0]
+  expect decided_by_chair(outcome, "A B C D") == ""
   expect outcome.figures("E") is none
 }
 
@@ -68,6 +73,34 @@ test "a tie lists its items in the order in which they were first met" {
   expect totals(outcome, "A B C") == [4.0, 4.0, 4.0]
 }
 
+test "equal items go in the chair's order, and stay tied where it ties them" {
+  chair = each(0, 1)
+  outcome = combine([ballot("C, A=B, D"), ballot("B=A, C, D")], :by_total, :complete, chair)
+  expect layout_of(outcome) == if chair == 0 { "C, A=B, D" } else { "A=B, C, D" }
+  expect totals(outcome, "A B C") == [4.0, 4.0, 4.0]
+  expect decided_by_chair(outcome, "A B C D") == "A B C"
+}
+
+test "the chair only decides between items that the method finds equal" {
+  outcome = combine([ballot("A, B, C"), ballot("C, B, A")], :by_majority, :complete, chair: 1)
+  expect layout_of(outcome) == "B, C, A"
+  expect decided_by_chair(outcome, "A B C") == "A C"
+}
+
+test "the chair has decided an item even if its place number stays the same" {
+  outcome = combine([ballot("A, B, C"), ballot("C, B, A")], :by_total, :complete, chair: 1)
+  expect layout_of(outcome) == "C, B, A"
+  expect decided_by_chair(outcome, "A B C") == "A B C"
+}
+
+test "the items that the chair leaves out are tied behind those that it names" {
+  ballots = [ballot("A"), ballot("B"), ballot("C"), ballot("")]
+  named = combine(ballots, each(Method.all), :last, chair: 2)
+  expect layout_of(named) == "C, A=B" and decided_by_chair(named, "A B C") == "A B C"
+  blank = combine(ballots, each(Method.all), :last, chair: 3)
+  expect layout_of(blank) == "A=B=C" and decided_by_chair(blank, "A B C") == ""
+}
+
 test "totals are exact when the weights add up to the limit" {
   outcome = combine([ballot("A, B=C", 999_999_999), ballot("C, B, A")], each(Method.all), :complete)
   expect layout_of(outcome) == "A, C, B"
@@ -87,9 +120,9 @@ test "no ballots, or only blank ones, give an empty ranking" {
   expect outcome.ranking.size() == 0 and outcome.figures("A") is none
 }
 
-// These ballots are incomplete too, which is the last thing to be refused.
-fn combine_weighted(a: Int, b: Int, c: Int) -> Outcome<Text> {
-  combine([ballot("A", a), ballot("B", b), ballot("C", c)], :by_total, :complete)
+// These ballots are incomplete too, and by default the chair's index is wrong.
+fn combine_weighted(a: Int, b: Int, c: Int, chair: Int = 3) -> Outcome<Text> {
+  combine([ballot("A", a), ballot("B", b), ballot("C", c)], :by_total, :complete, chair)
 }
 
 const largest = Int.max_value()
@@ -99,6 +132,9 @@ expect combine_weighted(largest, largest, Int.min_value()) fails :weight_too_low
 expect combine_weighted(1_000_000_000, 1, 1) fails :weights_too_large
 expect combine_weighted(999_999_999, 1, 1) fails :weights_too_large
 expect combine_weighted(largest, largest, largest) fails :weights_too_large
+expect combine_weighted(1, 1, 1, each(3, -1, largest, Int.min_value())) fails :no_such_chair
+expect combine_weighted(1, 1, 1, 2) fails :incomplete_ballot(0, "B")
+expect combine(List<Ballot<Text>>(), each(Method.all), each(LeftOut.all), 0) fails :no_such_chair
 
 fn combine_complete(layouts: [Str]) -> Outcome<Text> {
   combine(layouts.map(layout => ballot(layout)), :by_total, :complete)
@@ -113,5 +149,6 @@ fn message(refusal: CannotCombine<Text>) -> Text { "{refusal}" }
 
 expect message(:weight_too_low(1)) == "the ballot at index 1 has a weight below 1"
 expect message(:weights_too_large) == "the weights add up to more than 1,000,000,000"
+expect message(:no_such_chair) == "the chair's index is no ballot's"
 expect message(:incomplete_ballot(0, "C")) == "the ballot at index 0 lacks C"
 expect message(:total_too_large) == "an item's total is too large to hold exactly"
