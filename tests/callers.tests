@@ -2,6 +2,7 @@
 import ranking { Place, Ranking }
 import sim
 import tasks
+import ranking/voting { Ballot, combine }
 
 test "a negative count panics" {
   sim.allow_panics(1)
@@ -82,4 +83,46 @@ test "equal records are one item, however they were made" {
 test "two spellings of a name are two items" {
   cakes = Ranking<Text>.from_lists([["Lemon", "lemon"], ["Lemon ", ""]])
   expect cakes.size() == 4 and not cakes.has("LEMON")
+}
+
+test "combining leaves the ballots unchanged, and later changes to them don't alter the outcome" {
+  var ballots = [
+    Ballot { ranking: Ranking<Text>.from_lists([["Lemon"], ["Carrot", "Ginger"]]), weight: 2 },
+    Ballot { ranking: Ranking<Text>.from_lists([["Walnut"]]) },
+  ]
+
+  outcome = combine(ballots, :by_total, :last)
+  expect ballots[0].ranking.to_lists() == [["Lemon"], ["Carrot", "Ginger"]]
+  expect ballots[1].ranking.to_lists() == [["Walnut"]]
+  expect ballots.map(ballot => ballot.weight) == [2, 1]
+
+  ballots[0].ranking.move("Lemon", :last)
+  ballots[1].weight = 10
+  expect combine(ballots, :by_total, :last).figures("Lemon")?.total == 36.0
+  expect outcome.figures("Lemon")?.total == 5.0
+  expect outcome.ranking.to_lists() == [["Lemon"], ["Carrot", "Ginger"], ["Walnut"]]
+}
+
+test "a combined ranking can be saved, and used as a ballot" {
+  ann = Entry { baker: "Ann", number: 1 }
+  bo = Entry { baker: "Bo", number: 2 }
+  judge = Ballot { ranking: Ranking<Entry>.from_lists([[bo], [ann]]) }
+  heat = combine([judge, judge], :by_majority, :complete).ranking
+  expect Ranking<Entry>.from_lists(heat.to_lists()).groups() == judge.ranking.groups()
+
+  other_heat = Ballot { ranking: Ranking<Entry>.from_lists([[ann]]) }
+  final = combine([Ballot { ranking: heat }, other_heat], :by_majority, :last)
+  expect final.ranking.to_lists() == [[bo, ann]]
+}
+
+// Its field is private, so it can't be printed.
+type Token { number: Int }
+
+test "items that can't be printed can still be combined" {
+  named = Ballot { ranking: Ranking<Token>.from_lists([[Token { number: 1 }]]) }
+  blank = Ballot { ranking: Ranking<Token>.new() }
+  expect combine([named, blank], :by_total, :last).ranking.size() == 1
+  expect combine([named, blank], :by_total, :complete) fails :incomplete_ballot(1, Token {
+    number: 1,
+  })
 }
