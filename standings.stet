@@ -13,9 +13,35 @@ Standing is Ordered
 
 // Items are tied if their standings are equal. The sort is stable, so a tie keeps the map's order.
 pub fn ranked<T: Key + Copy + Owned>(standings: Map<T, Standing>) -> Ranking<T> {
+  claim never panics
+  claim every item: T { result.has(item) == standings.has(item) }
+  claim every a, mine in standings {
+    every b, theirs in standings { result.is_ahead(a, b) == (mine < theirs) }
+  }
+
   entries = standings.entry_list().sorted_by(entry => entry.value)
   var result = Ranking<T>.new()
+  prove entries.all_distinct(entry => entry.key)
+  prove every j in 0..entries.size {
+    every i in 0..j { entries[i].value <= entries[j].value }
+  }
+
+  prove every entry in entries { standings.get(entry.key) == entry.value }
+  prove every item, _ in standings {
+    any entry in entries { entry.key == item }
+  }
+
   for at, entry in entries {
+    invariant every item: T {
+      result.has(item) == any i in 0..at { entries[i].key == item }
+    }
+
+    invariant every i in 0..at {
+      every j in 0..at {
+        result.is_ahead(entries[i].key, entries[j].key) == (entries[i].value < entries[j].value)
+      }
+    }
+
     is_tied = at > 0 and entries[at - 1].value == entry.value
     spot: Spot<T> = if is_tied { :tied_with(entries[at - 1].key) } else { :last }
     result.insert(entry.key, spot) catch _ { panic("each item is added once, after its anchor") }
@@ -26,8 +52,32 @@ pub fn ranked<T: Key + Copy + Owned>(standings: Map<T, Standing>) -> Ranking<T> 
 
 // Returns each score whose items aren't all tied on the chair's ballot.
 pub fn scores_split_by_chair(standings: [Standing]) -> Set<Score> {
+  claim never panics
+  claim every standing in standings {
+    result.has(standing.score) == any other in standings {
+      other.score == standing.score and other.chair_place != standing.chair_place
+    }
+  }
+
   var first_places = Map<Score, Fractional>(), split = Set<Score>()
-  for standing in standings {
+  for at, standing in standings {
+    invariant every score, place in first_places {
+      any i in 0..at {
+        standings[i].score == score and standings[i].chair_place == place
+      }
+    }
+
+    invariant every i in 0..at {
+      first_places.get(standings[i].score) is some(place)
+        and (place == standings[i].chair_place or split.has(standings[i].score))
+    }
+
+    invariant every score in split {
+      first_places.get(score) is some(place) and any i in 0..at {
+        standings[i].score == score and standings[i].chair_place != place
+      }
+    }
+
     first_place = first_places.get_or_insert(standing.score, standing.chair_place)
     if standing.chair_place != first_place { split.add(standing.score) }
   }
