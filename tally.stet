@@ -34,7 +34,7 @@ pub type Tally {
     and 0 <= @left_out_total <= @weight * (1 << 60)
 
 pub fn Tally.new(voters: [Voter], field_size: Size) -> Tally {
-  require voters.sum(voter => voter.weight) <= max_weight
+  proved require weight_of(voters) <= max_weight
 
   claim never panics
   claim identical(result.voters, voters) and result.field_size == field_size

@@ -1,0 +1,255 @@
+// The lemmas behind voting.stet's claims.
+part of voting
+
+pub proof fn lists_each_item_once<T: Key + Copy + Owned>(ranking: Ranking<T>) {
+  claim listed(ranking).all_distinct(item => item)
+  claim listed(ranking).size == ranking.size()
+  claim every item: T { listed(ranking).has(item) == ranking.has(item) }
+
+  prove are_groups(ranking.to_lists())
+  prove ranking.size() == ranking.to_lists().sum(group => group.size)
+
+  groups_join_without_repeats(ranking.to_lists())
+}
+
+proof fn groups_join_without_repeats<T: Equal + Exact>(groups: [List<T>]) {
+  require are_groups(groups)
+
+  spec items = groups.flat_map(group => group)
+
+  claim items.all_distinct(item => item) and items.size == groups.sum(group => group.size)
+  claim every item in items {
+    any group in groups { group.has(item) }
+  }
+
+  if groups.size > 0 { groups_join_without_repeats(groups[..groups.size - 1]) }
+}
+
+pub proof fn field_is_every_item<T: Key + Copy + Owned>(ballots: [Ballot<T>]) {
+  claim field_of(ballots).all_distinct(item => item)
+  claim every item: T {
+    field_of(ballots).has(item) == any ballot in ballots { ballot.ranking.has(item) }
+  }
+
+  if ballots.last() is some(last) {
+    field_is_every_item(ballots[..ballots.size - 1])
+    lists_each_item_once(last.ranking)
+  }
+}
+
+pub proof fn places_are_in_the_field<T: Key + Copy + Owned>(
+  ballots: [Ballot<T>],
+  at: Int,
+  item: T,
+) {
+  require 0 <= at < ballots.size, field_of(ballots).has(item)
+
+  spec size = field_of(ballots).size
+  spec ballot = ballots[at]
+
+  claim ballot.ranking.size() <= size
+  claim 10 <= ballot.gives(item, size) <= 10 * size
+  claim ballot.ranking.has(item) == (ballot.gives(item, size) <= 10 * ballot.ranking.size())
+
+  field_is_every_item(ballots)
+  lists_each_item_once(ballot.ranking)
+  pigeonhole(listed(ballot.ranking), other => other, field_of(ballots))
+  if ballot.ranking.has(item) { place_is_within(ballot.ranking, item) }
+}
+
+pub proof fn places_follow_the_ballot<T: Key + Copy + Owned>(ballots: [Ballot<T>], at: Int) {
+  require 0 <= at < ballots.size
+
+  spec field = field_of(ballots)
+  spec ballot = ballots[at]
+
+  claim every a in field {
+    every b in field {
+      (ballot.gives(a, field.size) < ballot.gives(b, field.size)) == ballot.puts_ahead(a, b)
+    }
+  } by {
+    places_are_in_the_field(ballots, at, a)
+    places_are_in_the_field(ballots, at, b)
+    prove if ballot.ranking.place(a) is some(mine) and ballot.ranking.place(b) is some(theirs) {
+      (mine.fractional < theirs.fractional) == ballot.ranking.is_ahead(a, b)
+    }
+  }
+}
+
+proof fn place_is_within<T: Key + Copy + Owned>(ranking: Ranking<T>, item: T) {
+  claim if ranking.place(item) is some(place) {
+    10 <= place.fractional.units <= 10 * ranking.size()
+  }
+}
+
+spec fn marks_for<T: Key + Copy + Owned>(marks_by_item: Map<T, List<Mark>>, item: T) -> [Mark] {
+  if marks_by_item.get(item) is some(marks) { marks } else { [] }
+}
+
+spec fn is_voter_of<T: Key + Copy + Owned>(voter: Voter, ballot: Ballot<T>) -> Bool {
+  voter.weight == ballot.weight and voter.size == ballot.ranking.size()
+}
+
+spec fn are_voters_of<T: Key + Copy + Owned>(voters: [Voter], ballots: [Ballot<T>]) -> Bool {
+  voters.size == ballots.size and every at, voter in voters { is_voter_of(voter, ballots[at]) }
+}
+
+// Whether there's one mark for each ballot that names the item, in the same order.
+spec fn are_marks_of<T: Key + Copy + Owned>(marks: [Mark], ballots: [Ballot<T>], item: T) -> Bool {
+  decreases ballots.size
+
+  ballot = ballots.last() else return marks.is_empty()
+  place =
+    ballot.ranking.place(item) else return are_marks_of(marks, ballots[..ballots.size - 1], item)
+  mark = marks.last() else return false
+  is_voter_of(mark.voter, ballot)
+    and mark.place == place.fractional
+    and are_marks_of(marks[..marks.size - 1], ballots[..ballots.size - 1], item)
+}
+
+spec fn holds_marks_of<T: Key + Copy + Owned>(
+  marks_by_item: Map<T, List<Mark>>,
+  ballots: [Ballot<T>],
+) -> Bool {
+  identical(marks_by_item.keys(), field_of(ballots))
+    and every item, marks in marks_by_item { are_marks_of(marks, ballots, item) }
+}
+
+proof fn weights_agree<T: Key + Copy + Owned>(voters: [Voter], ballots: [Ballot<T>]) {
+  require are_voters_of(voters, ballots)
+
+  claim tally.weight_of(voters) == weight_of(ballots) and weight_of(ballots) >= ballots.size
+
+  if ballots.size > 0 {
+    weights_agree(voters[..voters.size - 1], ballots[..ballots.size - 1])
+  }
+}
+
+proof fn sums_agree<T: Key + Copy + Owned>(
+  voters: [Voter],
+  marks: [Mark],
+  ballots: [Ballot<T>],
+  item: T,
+  size: Int,
+  place: Int,
+) {
+  require are_voters_of(voters, ballots), are_marks_of(marks, ballots, item)
+  require every ballot in ballots { ballot.ranking.size() <= size }
+
+  decreases ballots.size
+
+  claim marks.size <= ballots.size
+  claim total_for(voters, marks, size) == total_in(ballots, item, size)
+  claim support_for(voters, marks, size, place) == support_in(ballots, item, size, place)
+
+  if ballots.last() is some(last) {
+    place_is_within(last.ranking, item)
+    earlier = if last.ranking.has(item) { marks[..marks.size - 1] } else { marks }
+    sums_agree(voters[..voters.size - 1], earlier, ballots[..ballots.size - 1], item, size, place)
+  }
+}
+
+proof fn tally_agrees<T: Key + Copy + Owned>(
+  counted: Tally,
+  marks: [Mark],
+  ballots: [Ballot<T>],
+  item: T,
+) {
+  require are_voters_of(counted.voters, ballots), are_marks_of(marks, ballots, item)
+  require counted.field_size == field_of(ballots).size, field_of(ballots).has(item)
+
+  spec size = field_of(ballots).size
+
+  claim marks.size <= counted.weight
+  claim 0 <= total_of(ballots, item) == total_for(counted.voters, marks, size)
+  claim every place: Int {
+    counted.has_majority(marks, place) == has_majority(ballots, item, place)
+  }
+
+  claim not has_majority(ballots, item, 0) and has_majority(ballots, item, 10 * size)
+
+  weights_agree(counted.voters, ballots)
+  prove every at in 0..ballots.size {
+    ballots[at].ranking.size() <= size
+      and 10 <= ballots[at].gives(item, size) <= 10 * size
+      and ballots[at].weight >= 1
+  } by {
+    places_are_in_the_field(ballots, at, item)
+  }
+
+  sums_agree(counted.voters, marks, ballots, item, size, 0)
+  prove every place: Int {
+    counted.has_majority(marks, place) == has_majority(ballots, item, place)
+  } by {
+    sums_agree(counted.voters, marks, ballots, item, size, place)
+  }
+
+  prove support_in(ballots, item, size, 0) == 0
+  prove support_in(ballots, item, size, 10 * size) == weight_of(ballots)
+}
+
+spec fn is_split<T: Key + Copy + Owned>(
+  standing_by_item: Map<T, Standing>,
+  mine: Standing,
+) -> Bool {
+  any _, theirs in standing_by_item {
+    theirs.score == mine.score and theirs.chair_place != mine.chair_place
+  }
+}
+
+// Comparing two standings is the same as asking the method, and then the chair.
+proof fn outcome_follows_standings<T: Key + Copy + Owned>(
+  outcome: Outcome<T>,
+  standing_by_item: Map<T, Standing>,
+  ballots: [Ballot<T>],
+  method: Method,
+  chair: Int?,
+) {
+  require chair is not some(at) or 0 <= at < ballots.size
+  require every item: T {
+    outcome.figures_by_item.has(item) == standing_by_item.has(item)
+  }
+
+  require every item, standing in standing_by_item {
+    field_of(ballots).has(item)
+      and outcome.figures_by_item.get(item) is some(figures)
+      and standing.score == figures.score(method)
+      and figures.is_decided_by_chair == is_split(standing_by_item, standing)
+      and standing.chair_place.units
+        == if chair is some(at) { ballots[at].gives(item, field_of(ballots).size) } else { 0 }
+  }
+
+  require every a, mine in standing_by_item {
+    every b, theirs in standing_by_item { outcome.ranking.is_ahead(a, b) == (mine < theirs) }
+  }
+
+  claim outcome.is_in_order(ballots, method, chair)
+  claim outcome.credits_the_chair(ballots, method, chair)
+
+  prove every a, mine in standing_by_item {
+    every b, theirs in standing_by_item {
+      (mine.chair_place < theirs.chair_place) == chair_puts_ahead(ballots, chair, a, b)
+    }
+  } by {
+    if chair is some(at) { places_follow_the_ballot(ballots, at) }
+  }
+
+  prove every a, mine in outcome.figures_by_item {
+    if mine.is_decided_by_chair {
+      any b, theirs in outcome.figures_by_item {
+        mine.equal(theirs, method)
+          and (chair_puts_ahead(ballots, chair, a, b) or chair_puts_ahead(ballots, chair, b, a))
+      }
+    }
+  } by {
+    spec standing = standing_by_item[a]
+    prove is_split(standing_by_item, standing)
+    prove every b, other in standing_by_item {
+      if other.score == standing.score and other.chair_place != standing.chair_place {
+        outcome.figures_by_item.get(b) is some(theirs)
+          and mine.equal(theirs, method)
+          and (chair_puts_ahead(ballots, chair, a, b) or chair_puts_ahead(ballots, chair, b, a))
+      }
+    }
+  }
+}
