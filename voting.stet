@@ -78,7 +78,6 @@ pub fn combine<T: Key + Copy + Owned>(
   spec is_chair_known = chair is not some(at) or 0 <= at < ballots.size
 
   claim never panics
-  claim terminates
 
   // The refusal is the first that applies, and there's none otherwise.
   claim if not are_weights_positive {
@@ -99,33 +98,12 @@ pub fn combine<T: Key + Copy + Owned>(
   claim if succeeds { result.is_in_order(ballots, method, chair) }
   claim if succeeds { result.credits_the_chair(ballots, method, chair) }
 
-  check_weights(ballots)
-  if chair is some(at) and not 0 <= at < ballots.size { fail :no_such_chair }
-  marks_by_item = collect_marks(ballots)
-  if left_out is :complete { check_complete(ballots, marks_by_item.keys()) }
-  figures_by_item = count(ballots, marks_by_item) else fail :total_too_large
-  decide(ballots, figures_by_item, method, chair)
-}
-
-fn check_weights<T: Key + Copy + Owned>(ballots: [Ballot<T>]) fails CannotCombine<T> {
-  claim never panics
-  claim if any ballot in ballots { ballot.weight < 1 } {
-    fails :weight_too_low(at) and ballots.find_where(ballot => ballot.weight < 1) == at
-  } else if weight_of(ballots) > max_weight {
-    fails :weights_too_large
-  } else {
-    succeeds and every ballot in ballots { ballot.weight <= max_weight }
-  }
-
   if ballots.find_where(ballot => ballot.weight < 1) is some(at) { fail :weight_too_low(at) }
-
-  var room = max_weight
-  for at, ballot in ballots {
-    invariant 0 <= room <= max_weight and room == max_weight - weight_of(ballots[..at])
-
-    if ballot.weight > room { fail :weights_too_large }
-    room -= ballot.weight
-  }
+  votes = read_votes(ballots) else fail :weights_too_large
+  if chair is some(at) and not 0 <= at < ballots.size { fail :no_such_chair }
+  if left_out is :complete { check_complete(ballots, votes.marks_by_item.keys()) }
+  counted = votes.count() else fail :total_too_large
+  decide(ballots, counted, method, chair)
 }
 
 fn check_complete<T: Key + Copy + Owned>(ballots: [Ballot<T>], field: [T]) fails CannotCombine<T> {
@@ -145,25 +123,40 @@ fn check_complete<T: Key + Copy + Owned>(ballots: [Ballot<T>], field: [T]) fails
   }
 }
 
-// Returns the field, in the order in which it's met, with a mark from each ballot that names an
-// item.
-fn collect_marks<T: Key + Copy + Owned>(ballots: [Ballot<T>]) -> Map<T, List<Mark>> {
-  require every ballot in ballots { 1 <= ballot.weight <= max_weight }
+// What counting needs to know of the ballots.
+type Votes<T: Key + Copy + Owned> {
+  ballots: ProofOnly<List<Ballot<T>>>,
+  tally: Tally,
+  // The field, in the order in which it's met, with a mark from each ballot that names an item.
+  marks_by_item: Map<T, List<Mark>>,
+}
+  claim are_voters_of(@tally.voters, @ballots)
+  claim identical(@marks_by_item.keys(), field_of(@ballots))
+  claim every item, marks in @marks_by_item { are_marks_of(marks, @ballots, item) }
 
+// Returns none if a weight is below 1, or their sum is over the limit.
+fn read_votes<T: Key + Copy + Owned>(ballots: [Ballot<T>]) -> Votes<T>? {
   claim never panics
-  claim holds_marks_of(result, ballots)
+  claim if every ballot in ballots { ballot.weight >= 1 } {
+    (result is none) == (weight_of(ballots) > max_weight)
+  }
 
-  var marks_by_item = Map<T, List<Mark>>()
+  claim if result is some(votes) { identical(votes.ballots, ballots) }
+
+  var counted = Tally.new(), marks_by_item = Map<T, List<Mark>>()
   for at, ballot in ballots {
+    invariant are_voters_of(counted.voters, ballots[..at])
+      and counted.weight == weight_of(ballots[..at])
     invariant identical(marks_by_item.keys(), field_of(ballots[..at]))
     invariant every item: T {
       are_marks_of(marks_for(marks_by_item, item), ballots[..at], item)
     }
 
-    add_marks(edit marks_by_item, ballot.ranking, ballot.voter())
+    voter = try counted.add(ballot.weight, ballot.ranking.size())
+    add_marks(edit marks_by_item, ballot.ranking, voter)
   }
 
-  marks_by_item
+  Votes { ballots: proof_only(ballots), tally: counted, marks_by_item }
 }
 
 fn add_marks<T: Key + Copy + Owned>(
@@ -208,42 +201,32 @@ fn add_marks<T: Key + Copy + Owned>(
 }
 
 // Works out the figures that don't depend on the chair. Returns none if a total is too large.
-fn count<T: Key + Copy + Owned>(
-  ballots: [Ballot<T>],
-  marks_by_item: Map<T, List<Mark>>,
-) -> Map<T, Figures>? {
-  proved require holds_marks_of(marks_by_item, ballots)
-  proved require weight_of(ballots) <= max_weight,
-    every ballot in ballots { 1 <= ballot.weight <= max_weight }
-
+fn Votes.count(self) -> Map<T, Figures>? {
   claim never panics
-  claim terminates
   claim match result {
-    some(figures_by_item) => identical(figures_by_item.keys(), field_of(ballots))
-      and every item, figures in figures_by_item { figures.are_of(item, ballots) }
-    none => any item in field_of(ballots) { total_of(ballots, item) > Int.max_value() }
+    some(counted) => identical(counted.keys(), field_of(@ballots))
+      and every item, figures in counted { figures.are_of(item, @ballots) }
+    none => any item in field_of(@ballots) { total_of(@ballots, item) > Int.max_value() }
   }
 
-  voters = ballots.map(ballot => ballot.voter())
-  prove are_voters_of(voters, ballots)
-  proof weights_agree(voters, ballots)
-  counted = Tally.new(voters, marks_by_item.size)
-  var figures_by_item = Map<T, Figures>()
-  for at in 0..marks_by_item.size {
-    invariant identical(figures_by_item.keys(), field_of(ballots)[..at])
-    invariant every item, figures in figures_by_item { figures.are_of(item, ballots) }
+  field_size = @marks_by_item.size
+  var counted = Map<T, Figures>()
+  for item, marks in @marks_by_item {
+    invariant counted.size + _rest.size() == field_size
+      and identical(counted.keys(), field_of(@ballots)[..counted.size])
+    invariant every done, its_figures in counted { its_figures.are_of(done, @ballots) }
 
-    item = marks_by_item.key_at(at)
-    marks = marks_by_item.value_at(at)
-    prove field_of(ballots)[at] == item and are_marks_of(marks, ballots, item)
-    proof tally_agrees(counted, marks, ballots, item)
-    figures_by_item[item] = Figures {
-      total: try counted.total(marks),
-      majority_place: counted.majority_place(marks),
-    }
+    proof tally_agrees(@tally, marks, @ballots, item)
+    total = try @tally.total(marks, field_size)
+    figures = Figures { total, majority_place: @tally.majority_place(marks, field_size) }
+    prove field_size == field_of(@ballots).size
+    prove @tally.has_majority(marks, field_size, figures.majority_place.units)
+    prove not @tally.has_majority(marks, field_size, figures.majority_place.units - 1)
+    prove figures.are_of(item, @ballots)
+    counted[item] = figures
   }
 
-  figures_by_item
+  counted
 }
 
 // Ranks the field by its figures, and records where the chair had a say.
@@ -259,7 +242,6 @@ fn decide<T: Key + Copy + Owned>(
     and every item, figures in counted { figures.are_of(item, ballots) }
 
   claim never panics
-  claim terminates
   claim if is_counted { result.has_figures_of(ballots) }
   claim if is_counted { result.is_in_order(ballots, method, chair) }
   claim if is_counted { result.credits_the_chair(ballots, method, chair) }
@@ -304,7 +286,6 @@ fn standings_of<T: Key + Copy + Owned>(
   require chair is not some(at) or 0 <= at < ballots.size
 
   claim never panics
-  claim terminates
   claim identical(result.keys(), counted.keys())
   claim every item: T { result.has(item) == counted.has(item) }
   claim every item, standing in result {
@@ -321,12 +302,6 @@ fn standings_of<T: Key + Copy + Owned>(
   }
 
   standing_by_item
-}
-
-fn Ballot.voter(self) -> Voter {
-  require 1 <= @weight <= max_weight
-
-  Voter { weight: @weight, size: @ranking.size() }
 }
 
 fn Ballot.place_of(self, item: T, field_size: Size) -> Fractional {

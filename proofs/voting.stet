@@ -107,18 +107,11 @@ spec fn are_marks_of<T: Key + Copy + Owned>(marks: [Mark], ballots: [Ballot<T>],
     and are_marks_of(marks[..marks.size - 1], ballots[..ballots.size - 1], item)
 }
 
-spec fn holds_marks_of<T: Key + Copy + Owned>(
-  marks_by_item: Map<T, List<Mark>>,
-  ballots: [Ballot<T>],
-) -> Bool {
-  identical(marks_by_item.keys(), field_of(ballots))
-    and every item, marks in marks_by_item { are_marks_of(marks, ballots, item) }
-}
-
 proof fn weights_agree<T: Key + Copy + Owned>(voters: [Voter], ballots: [Ballot<T>]) {
   require are_voters_of(voters, ballots)
 
-  claim tally.weight_of(voters) == weight_of(ballots) and weight_of(ballots) >= ballots.size
+  claim voters.sum(voter => voter.weight) == weight_of(ballots)
+    and weight_of(ballots) >= ballots.size
 
   if ballots.size > 0 {
     weights_agree(voters[..voters.size - 1], ballots[..ballots.size - 1])
@@ -156,14 +149,14 @@ proof fn tally_agrees<T: Key + Copy + Owned>(
   item: T,
 ) {
   require are_voters_of(counted.voters, ballots), are_marks_of(marks, ballots, item)
-  require counted.field_size == field_of(ballots).size, field_of(ballots).has(item)
+  require field_of(ballots).has(item)
 
   spec size = field_of(ballots).size
 
   claim marks.size <= counted.weight
   claim 0 <= total_of(ballots, item) == total_for(counted.voters, marks, size)
   claim every place: Int {
-    counted.has_majority(marks, place) == has_majority(ballots, item, place)
+    counted.has_majority(marks, size, place) == has_majority(ballots, item, place)
   }
 
   claim not has_majority(ballots, item, 0) and has_majority(ballots, item, 10 * size)
@@ -179,7 +172,7 @@ proof fn tally_agrees<T: Key + Copy + Owned>(
 
   sums_agree(counted.voters, marks, ballots, item, size, 0)
   prove every place: Int {
-    counted.has_majority(marks, place) == has_majority(ballots, item, place)
+    counted.has_majority(marks, size, place) == has_majority(ballots, item, place)
   } by {
     sums_agree(counted.voters, marks, ballots, item, size, place)
   }
