@@ -1,6 +1,11 @@
 // The package's rules, stated as its users would see them: only in terms of what its public methods
 // return. This file is here for its proofs, and users can't import it.
 import ./ranking { Group, Ranking, Side, Spot }
+import ./voting {
+  Ballot, LeftOut, Method, combine, field_of, listed, support_in, total_in, weight_of,
+}
+
+part proved_voting
 
 pub proof fn no_group_is_empty<T: Key + Copy + Owned>(ranking: Ranking<T>) {
   claim every group in ranking.groups() { group.items.size > 0 }
