@@ -1,8 +1,10 @@
 // The package's rules, stated as its users would see them: only in terms of what its public methods
 // return. This file is here for its proofs, and users can't import it.
+import ./places { items_in }
 import ./ranking { Group, Ranking, Side, Spot }
 import ./voting {
-  Ballot, LeftOut, Method, combine, field_of, listed, support_in, total_in, weight_of,
+  Outcome, chair_puts_ahead, Ballot, LeftOut, Method, combine, field_of, listed, support_in,
+  total_in, weight_of,
 }
 
 part proved_voting

@@ -200,3 +200,270 @@ proof fn same_items_are_a_permutation<T: Equal + Exact>(a: [T], b: [T]) {
 
   claim is_permutation(a, b)
 }
+
+pub proof fn reordering_changes_nothing<T: Key + Copy + Owned>(
+  ballots: [Ballot<T>],
+  reordered: [Ballot<T>],
+  method: Method,
+  left_out: LeftOut,
+  chair: Int?,
+  new_chair: Int?,
+) {
+  require is_permutation(ballots, reordered), is_same_chair(ballots, chair, reordered, new_chair)
+
+  claim if combine(ballots, method, left_out, chair) returns one
+      and combine(reordered, method, left_out, new_chair) returns other {
+    are_alike(one, other)
+  }
+
+  spec size = field_of(ballots).size
+  permutation_sum(ballots, reordered, ballot => ballot.weight)
+  permutation_has_same_items(ballots, reordered)
+  voting.field_is_every_item(ballots)
+  voting.field_is_every_item(reordered)
+  prove every item: T {
+    total_in(ballots, item, size) == total_in(reordered, item, size)
+  } by {
+    permutation_sum(ballots, reordered, ballot => ballot.weight * ballot.gives(item, size))
+  }
+
+  prove every item: T {
+    every place: Int {
+      support_in(ballots, item, size, place) == support_in(reordered, item, size, place)
+    }
+  } by {
+    permutation_sum(ballots, reordered, ballot => if ballot.gives(item, size) <= place {
+      ballot.weight
+    } else {
+      0
+    })
+  }
+
+  prove have_same_sums(ballots, reordered)
+  same_sums_give_the_same_outcome(ballots, reordered, method, left_out, chair, new_chair)
+}
+
+// Splitting among more copies, or moving them, is a series of such splits and reorderings.
+pub proof fn splitting_changes_nothing<T: Key + Copy + Owned>(
+  ballots: [Ballot<T>],
+  split: [Ballot<T>],
+  at: Int,
+  method: Method,
+  left_out: LeftOut,
+  chair: Int?,
+  new_chair: Int?,
+) {
+  require 0 <= at < ballots.size, split.size == ballots.size + 1
+  require identical(split[..at], ballots[..at]), identical(split[at + 2..], ballots[at + 1..])
+  require identical(split[at].ranking, ballots[at].ranking),
+    identical(split[at + 1].ranking, ballots[at].ranking)
+  require split[at].weight + split[at + 1].weight == ballots[at].weight
+  require is_same_chair(ballots, chair, split, new_chair)
+
+  claim if combine(ballots, method, left_out, chair) returns one
+      and combine(split, method, left_out, new_chair) returns other {
+    are_alike(one, other)
+  }
+
+  spec size = field_of(ballots).size
+  prove identical(ballots, ballots[..at] + [ballots[at]] + ballots[at + 1..])
+  prove identical(split, ballots[..at] + [split[at], split[at + 1]] + ballots[at + 1..])
+  voting.field_is_every_item(ballots)
+  voting.field_is_every_item(split)
+  prove every item: T { field_of(ballots).has(item) == field_of(split).has(item) }
+  prove weight_of(ballots) == weight_of(split)
+  prove every item: T { total_in(ballots, item, size) == total_in(split, item, size) }
+  prove every item: T {
+    every place: Int {
+      support_in(ballots, item, size, place) == support_in(split, item, size, place)
+    }
+  }
+
+  same_sums_give_the_same_outcome(ballots, split, method, left_out, chair, new_chair)
+}
+
+spec fn is_same_chair<T: Key + Copy + Owned>(
+  ballots: [Ballot<T>],
+  chair: Int?,
+  others: [Ballot<T>],
+  other_chair: Int?,
+) -> Bool {
+  at = chair else return other_chair is none
+  other_chair is some(other_at)
+    and ballots.get(at) is some(ballot)
+    and others.get(other_at) is some(other)
+    and identical(ballot.ranking, other.ranking)
+}
+
+spec fn are_alike<T: Key + Copy + Owned>(one: Outcome<T>, other: Outcome<T>) -> Bool {
+  every item: T {
+    one.figures(item) == other.figures(item)
+      and one.ranking.place(item) == other.ranking.place(item)
+  }
+}
+
+spec fn have_same_sums<T: Key + Copy + Owned>(ballots: [Ballot<T>], others: [Ballot<T>]) -> Bool {
+  size = field_of(ballots).size
+  weight_of(ballots) == weight_of(others) and every item: T {
+    field_of(ballots).has(item) == field_of(others).has(item)
+      and total_in(ballots, item, size) == total_in(others, item, size)
+      and every place: Int {
+        support_in(ballots, item, size, place) == support_in(others, item, size, place)
+      }
+  }
+}
+
+proof fn same_sums_give_the_same_outcome<T: Key + Copy + Owned>(
+  ballots: [Ballot<T>],
+  others: [Ballot<T>],
+  method: Method,
+  left_out: LeftOut,
+  chair: Int?,
+  other_chair: Int?,
+) {
+  require have_same_sums(ballots, others), is_same_chair(ballots, chair, others, other_chair)
+
+  claim if combine(ballots, method, left_out, chair) returns one
+      and combine(others, method, left_out, other_chair) returns other {
+    are_alike(one, other)
+  }
+
+  if combine(ballots, method, left_out, chair) returns one
+      and combine(others, method, left_out, other_chair) returns other {
+    spec size = field_of(ballots).size
+    voting.field_is_every_item(ballots)
+    voting.field_is_every_item(others)
+    same_items_are_a_permutation(field_of(ballots), field_of(others))
+    prove size == field_of(others).size
+    prove every ballot in ballots { ballot.weight >= 1 }
+    prove every ballot in others { ballot.weight >= 1 }
+    prove every item: T {
+      if one.figures(item) is some(mine) and other.figures(item) is some(theirs) {
+        mine.total == theirs.total and mine.majority_place == theirs.majority_place
+      }
+    } by {
+      if one.figures(item) is some(mine) and other.figures(item) is some(theirs) {
+        prove mine.are_of(item, ballots) and theirs.are_of(item, others)
+        better_places_give_more_support(
+          ballots,
+          item,
+          item,
+          size,
+          mine.majority_place.units - 1,
+          theirs.majority_place.units,
+        )
+        better_places_give_more_support(
+          others,
+          item,
+          item,
+          size,
+          theirs.majority_place.units - 1,
+          mine.majority_place.units,
+        )
+      }
+    }
+
+    same_figures_give_the_same_outcome(one, other, ballots, others, method, chair, other_chair)
+  }
+}
+
+proof fn same_figures_give_the_same_outcome<T: Key + Copy + Owned>(
+  one: Outcome<T>,
+  other: Outcome<T>,
+  ballots: [Ballot<T>],
+  others: [Ballot<T>],
+  method: Method,
+  chair: Int?,
+  other_chair: Int?,
+) {
+  require is_same_chair(ballots, chair, others, other_chair)
+  require one.is_in_order(ballots, method, chair), other.is_in_order(others, method, other_chair)
+  require one.credits_the_chair(ballots, method, chair),
+    other.credits_the_chair(others, method, other_chair)
+  require every item: T {
+    one.ranking.has(item) == other.ranking.has(item)
+      and (one.figures(item) is not none) == one.ranking.has(item)
+      and one.figures(item)?.total == other.figures(item)?.total
+      and one.figures(item)?.majority_place == other.figures(item)?.majority_place
+  }
+
+  claim are_alike(one, other)
+
+  prove every a: T {
+    every b: T {
+      chair_puts_ahead(ballots, chair, a, b) == chair_puts_ahead(others, other_chair, a, b)
+    }
+  }
+
+  prove every item: T { one.figures(item) == other.figures(item) } by {
+    if one.figures(item) is some(mine) and other.figures(item) is some(theirs) {
+      prove every rival: T {
+        (one.figures(rival) is some(figures) and mine.equal(figures, method))
+          == (other.figures(rival) is some(figures) and theirs.equal(figures, method))
+      }
+
+      prove mine.is_decided_by_chair == any rival: T {
+        one.figures(rival) is some(figures)
+          and mine.equal(figures, method)
+          and (chair_puts_ahead(ballots, chair, item, rival)
+            or chair_puts_ahead(ballots, chair, rival, item))
+      }
+
+      prove theirs.is_decided_by_chair == any rival: T {
+        other.figures(rival) is some(figures)
+          and theirs.equal(figures, method)
+          and (chair_puts_ahead(others, other_chair, item, rival)
+            or chair_puts_ahead(others, other_chair, rival, item))
+      }
+
+      prove mine.is_decided_by_chair == theirs.is_decided_by_chair
+    }
+  }
+
+  prove every a: T {
+    every b: T { one.ranking.is_ahead(a, b) == other.ranking.is_ahead(a, b) }
+  }
+
+  same_order_gives_the_same_places(one.ranking, other.ranking, one.ranking.to_lists().size)
+}
+
+// By induction from the top, the first `count` groups have the same items.
+proof fn same_order_gives_the_same_places<T: Key + Copy + Owned>(
+  one: Ranking<T>,
+  other: Ranking<T>,
+  count: Int,
+) {
+  require 0 <= count <= one.to_lists().size
+  require every item: T { one.has(item) == other.has(item) }
+  require every a: T {
+    every b: T { one.is_ahead(a, b) == other.is_ahead(a, b) }
+  }
+
+  decreases count
+
+  claim count <= other.to_lists().size
+  claim items_in(one.to_lists()[..count]) == items_in(other.to_lists()[..count])
+  claim every item: T {
+    if one.place(item) is some(mine)
+        and other.place(item) is some(theirs)
+        and (mine.dense <= count or theirs.dense <= count) {
+      mine == theirs
+    }
+  }
+
+  if count > 0 {
+    same_order_gives_the_same_places(one, other, count - 1)
+    spec group = one.to_lists()[count - 1]
+    prove one.place(group[0])?.dense == count
+    prove other.place(group[0]) is some(place) and place.dense >= count
+    prove count <= other.to_lists().size
+    spec other_group = other.to_lists()[count - 1]
+    prove other.place(other_group[0])?.dense == count
+    prove one.place(other_group[0]) is some(place) and place.dense >= count
+    prove not one.is_ahead(group[0], other_group[0]) and not one.is_ahead(other_group[0], group[0])
+    prove every item in group { other.place(item)?.dense == count and other_group.has(item) }
+    prove every item in other_group { one.place(item)?.dense == count and group.has(item) }
+    same_items_are_a_permutation(group, other_group)
+    prove group.size == other_group.size
+  }
+}
