@@ -19,6 +19,8 @@ pub fn ranked<T: Key + Copy + Owned>(standings: Map<T, Standing>) -> Ranking<T> 
     every b, theirs in standings { result.is_ahead(a, b) == (mine < theirs) }
   }
 
+  claim lists_ties_as_in(result, standings.keys())
+
   entries = standings.entry_list().sorted_by(entry => entry.value)
   var result = Ranking<T>.new()
   prove entries.all_distinct(entry => entry.key)
@@ -31,7 +33,18 @@ pub fn ranked<T: Key + Copy + Owned>(standings: Map<T, Standing>) -> Ranking<T> 
     any entry in entries { entry.key == item }
   }
 
+  prove every j in 0..entries.size {
+    every i in 0..j {
+      if entries[i].value == entries[j].value {
+        appears_before(standings.keys(), entries[i].key, entries[j].key)
+      }
+    }
+  } by {
+    tied_items_kept_order(entries, standings.entry_list(), i, j, (a, b) => a.value < b.value)
+  }
+
   for at, entry in entries {
+    invariant lists_ties_as_in(result, standings.keys())
     invariant every item: T {
       result.has(item) == any i in 0..at { entries[i].key == item }
     }
@@ -44,7 +57,24 @@ pub fn ranked<T: Key + Copy + Owned>(standings: Map<T, Standing>) -> Ranking<T> 
 
     is_tied = at > 0 and entries[at - 1].value == entry.value
     spot: Spot<T> = if is_tied { :tied_with(entries[at - 1].key) } else { :last }
+    spec before = result.to_lists()
+    prove if is_tied {
+      before.size > 0 and result.place(entries[at - 1].key)?.dense == before.size
+    }
+
+    prove if is_tied {
+      every item in before[before.size - 1] { appears_before(standings.keys(), item, entry.key) }
+    }
+
     result.insert(entry.key, spot) catch _ { panic("each item is added once, after its anchor") }
+    prove identical(
+      result.to_lists(),
+      if is_tied {
+        before[..before.size - 1] + [before[before.size - 1] + [entry.key]]
+      } else {
+        before + [[entry.key]]
+      },
+    )
   }
 
   result
@@ -83,4 +113,13 @@ pub fn scores_split_by_chair(standings: [Standing]) -> Set<Score> {
   }
 
   split
+}
+
+// Whether each tie lists its items in the order that they have in `order`.
+pub spec fn lists_ties_as_in<T: Key + Copy + Owned>(ranking: Ranking<T>, order: [T]) -> Bool {
+  every items in ranking.to_lists() {
+    every j in 0..items.size {
+      every i in 0..j { appears_before(order, items[i], items[j]) }
+    }
+  }
 }

@@ -9,7 +9,7 @@ must only panic explicitly
 
 import ./places { Fractional }
 import ./ranking { Ranking, are_groups }
-import ./standings { Score, Standing, ranked, scores_split_by_chair }
+import ./standings { Score, Standing, lists_ties_as_in, ranked, scores_split_by_chair }
 import ./tally { Mark, Tally, Voter, left_out_place, max_weight, support_for, total_for }
 
 part proofs/voting
@@ -96,6 +96,7 @@ pub fn combine<T: Key + Copy + Owned>(
 
   claim if succeeds { result.has_figures_of(ballots) }
   claim if succeeds { result.is_in_order(ballots, method, chair) }
+  claim if succeeds { lists_ties_as_in(result.ranking, field) }
   claim if succeeds { result.credits_the_chair(ballots, method, chair) }
 
   if ballots.find_where(ballot => ballot.weight < 1) is some(at) { fail :weight_too_low(at) }
@@ -244,6 +245,7 @@ fn decide<T: Key + Copy + Owned>(
   claim never panics
   claim if is_counted { result.has_figures_of(ballots) }
   claim if is_counted { result.is_in_order(ballots, method, chair) }
+  claim lists_ties_as_in(result.ranking, counted.keys())
   claim if is_counted { result.credits_the_chair(ballots, method, chair) }
 
   standing_by_item = standings_of(ballots, counted, method, chair)
