@@ -179,6 +179,7 @@ pub data Entry { name: Text, number: Int }
 
 fn make_each_call<T: Key + Copy + Owned>(item: T) {
   var ranking = Ranking<T>.new()
+  combine_any_ballots([Ballot { ranking }], :by_total, :last, none, item)
   no_argument_causes_a_panic(edit ranking, :insert(item, :first))
   reading_never_panics(ranking, item)
   _ = save_and_restore(ranking)

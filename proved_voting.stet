@@ -2,6 +2,32 @@
 // worded in terms of how it counts.
 part of proved
 
+// This makes the calls with any arguments, so no `require` can leave a case out. proved.stet calls
+// it for each kind of item.
+pub fn combine_any_ballots<T: Key + Copy + Owned>(
+  ballots: [Ballot<T>],
+  method: Method,
+  left_out: LeftOut,
+  chair: Int?,
+  item: T,
+) {
+  claim never panics
+
+  // Keep these, though `stet prove --prune` removes them. Without its call here, a rule isn't
+  // proved for all three item types.
+  proof {
+    the_result_follows_ballots_that_agree(ballots[..0], method, left_out, chair, item, item)
+    totals_keep_their_sum(ballots, method, left_out, chair)
+    reordering_changes_nothing(ballots, ballots, method, left_out, none, none)
+    spec whole = Ballot { ranking: Ranking<T>.new(), weight: 2 }
+    spec half = Ballot { ..whole, weight: 1 }
+    splitting_changes_nothing([whole], [half, half], 0, method, left_out, none, none)
+  }
+
+  outcome = combine(ballots, method, left_out, chair) catch _ { return }
+  _ = outcome.figures(item)
+}
+
 // If no ballot puts b ahead of a, the result doesn't either. If one puts a ahead, so does the
 // result.
 pub proof fn the_result_follows_ballots_that_agree<T: Key + Copy + Owned>(

@@ -45,6 +45,7 @@ pub fn ranked<T: Key + Copy + Owned>(standings: Map<T, Standing>) -> Ranking<T> 
 
   for at, entry in entries {
     invariant lists_ties_as_in(result, standings.keys())
+    invariant at == 0 or result.place(entries[at - 1].key)?.dense == result.to_lists().size
     invariant every item: T {
       result.has(item) == any i in 0..at { entries[i].key == item }
     }
