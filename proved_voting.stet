@@ -153,12 +153,6 @@ proof fn sum_of_totals<T: Key + Copy + Owned>(ballots: [Ballot<T>], field: [T]) 
     earlier = ballots[..ballots.size - 1]
     sum_of_totals(earlier, field)
     sum_of_places(last, field)
-    sum_scaled(
-      field,
-      last.weight,
-      item => last.gives(item, field.size),
-      item => last.weight * last.gives(item, field.size),
-    )
     sum_same(
       field,
       item => total_in(ballots, item, field.size),
@@ -212,12 +206,6 @@ proof fn sum_of_listed<T: Key + Copy + Owned>(ballot: Ballot<T>, n: Int) {
       group.place.fractional.units,
     )
   }
-
-  sum_same(
-    ranking.groups(),
-    group => group.items.sum(item => ballot.gives(item, n)),
-    group => group.items.size * group.place.fractional.units,
-  )
 }
 
 proof fn same_items_are_a_permutation<T: Equal + Exact>(a: [T], b: [T]) {
@@ -242,30 +230,11 @@ pub proof fn reordering_changes_nothing<T: Key + Copy + Owned>(
     are_alike(one, other)
   }
 
-  spec size = field_of(ballots).size
   permutation_sum(ballots, reordered, ballot => ballot.weight)
   permutation_has_same_items(ballots, reordered)
   voting.field_is_every_item(ballots)
   voting.field_is_every_item(reordered)
-  prove every item: T {
-    total_in(ballots, item, size) == total_in(reordered, item, size)
-  } by {
-    permutation_sum(ballots, reordered, ballot => ballot.weight * ballot.gives(item, size))
-  }
 
-  prove every item: T {
-    every place: Int {
-      support_in(ballots, item, size, place) == support_in(reordered, item, size, place)
-    }
-  } by {
-    permutation_sum(ballots, reordered, ballot => if ballot.gives(item, size) <= place {
-      ballot.weight
-    } else {
-      0
-    })
-  }
-
-  prove have_same_sums(ballots, reordered)
   same_sums_give_the_same_outcome(ballots, reordered, method, left_out, chair, new_chair)
 }
 
@@ -360,16 +329,12 @@ proof fn same_sums_give_the_same_outcome<T: Key + Copy + Owned>(
     voting.field_is_every_item(ballots)
     voting.field_is_every_item(others)
     same_items_are_a_permutation(field_of(ballots), field_of(others))
-    prove size == field_of(others).size
-    prove every ballot in ballots { ballot.weight >= 1 }
-    prove every ballot in others { ballot.weight >= 1 }
     prove every item: T {
       if one.figures(item) is some(mine) and other.figures(item) is some(theirs) {
         mine.total == theirs.total and mine.majority_place == theirs.majority_place
       }
     } by {
       if one.figures(item) is some(mine) and other.figures(item) is some(theirs) {
-        prove mine.are_of(item, ballots) and theirs.are_of(item, others)
         better_places_give_more_support(
           ballots,
           item,

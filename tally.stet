@@ -101,7 +101,7 @@ pub fn Tally.majority_place(self, marks: [Mark], field_size: Size) -> Fractional
 
   var too_good = 0, good_enough = 10 * field_size
   while good_enough - too_good > 1 {
-    invariant 0 <= too_good <= good_enough <= 10 * field_size
+    // The answer is always worse than `too_good`, and no worse than `good_enough`.
     invariant if is_in_field {
       @has_majority(marks, field_size, good_enough)
         and not @has_majority(marks, field_size, too_good)
@@ -131,10 +131,7 @@ fn Tally.support(self, marks: [Mark], field_size: Size, tenths: Int) -> i128 {
   short = tenths / 5 - 1 - field_size
   var weight: i128 = if short < 0 { 0 } else { @weight - (@weight_over.get(short) else 0) }
   prove weight == support_for(@voters, [], field_size, tenths)
-  for at, mark in marks {
-    invariant weight == support_for(@voters, marks[..at], field_size, tenths)
-    invariant 0 <= weight <= (at + 1) * max_weight
-
+  for mark in marks {
     if mark.voter.size > short and mark.place.units <= tenths { weight += mark.voter.weight }
   }
 

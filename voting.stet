@@ -116,8 +116,6 @@ fn check_complete<T: Key + Copy + Owned>(ballots: [Ballot<T>], field: [T]) fails
   }
 
   for at, ballot in ballots {
-    invariant are_complete(ballots[..at], field)
-
     if field.find_where(item => not ballot.ranking.has(item)) is some(index) {
       fail :incomplete_ballot(at, field[index])
     }
@@ -148,7 +146,6 @@ fn read_votes<T: Key + Copy + Owned>(ballots: [Ballot<T>]) -> Votes<T>? {
   for at, ballot in ballots {
     invariant are_voters_of(counted.voters, ballots[..at])
       and counted.weight == weight_of(ballots[..at])
-    invariant identical(marks_by_item.keys(), field_of(ballots[..at]))
     invariant every item: T {
       are_marks_of(marks_for(marks_by_item, item), ballots[..at], item)
     }

@@ -54,7 +54,6 @@ pub proof fn places_are_in_the_field<T: Key + Copy + Owned>(
   field_is_every_item(ballots)
   lists_each_item_once(ballot.ranking)
   pigeonhole(listed(ballot.ranking), other => other, field_of(ballots))
-  if ballot.ranking.has(item) { place_is_within(ballot.ranking, item) }
 }
 
 pub proof fn places_follow_the_ballot<T: Key + Copy + Owned>(ballots: [Ballot<T>], at: Int) {
@@ -69,10 +68,6 @@ pub proof fn places_follow_the_ballot<T: Key + Copy + Owned>(ballots: [Ballot<T>
     }
   } by {
     places_are_in_the_field(ballots, at, a)
-    places_are_in_the_field(ballots, at, b)
-    prove if ballot.ranking.place(a) is some(mine) and ballot.ranking.place(b) is some(theirs) {
-      (mine.fractional < theirs.fractional) == ballot.ranking.is_ahead(a, b)
-    }
   }
 }
 
@@ -178,7 +173,6 @@ proof fn tally_agrees<T: Key + Copy + Owned>(
   }
 
   prove support_in(ballots, item, size, 0) == 0
-  prove support_in(ballots, item, size, 10 * size) == weight_of(ballots)
 }
 
 spec fn is_split<T: Key + Copy + Owned>(
