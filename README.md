@@ -59,6 +59,55 @@ A spot is `:first`, `:last`, `:before(anchor)`, `:after(anchor)` or `:tied_with(
 
 `size`, `has` and `place` take constant time, and so does inserting `:last` or into the last group (amortized). Other changes take time in proportion to the ranking's size, up to about 20 ms for a million items. So build a long ranking from the best item down, or with `from_lists`: inserting 100,000 items `:first` takes about 15 seconds. The other calls return copies, which later changes don't affect.
 
+## Combining rankings
+The module `voting` combines any number of rankings, called ballots, into one. Each has a `weight`, which is 1 unless you give it. The field is every item that's on any ballot.
+
+```stet
+import local/ranking { Ranking }
+import local/ranking/voting { Ballot, combine }
+
+fn main() {
+  head_judge = Ranking<Text>.from_lists([["Lemon"], ["Carrot"], ["Ginger"]])
+  guest = Ranking<Text>.from_lists([["Carrot"], ["Ginger"]])
+  ballots = [Ballot { ranking: head_judge, weight: 2 }, Ballot { ranking: guest }]
+
+  outcome = combine(ballots, :by_total, :last, chair: 0)
+  Console.print("{outcome.ranking.to_lists()}")  // [["Lemon"], ["Carrot"], ["Ginger"]]
+
+  if outcome.figures("Carrot") is some(figures) {
+    // 5.0 2.0 true
+    Console.print("{figures.total} {figures.majority_place} {figures.is_decided_by_chair}")
+  }
+}
+```
+
+| Argument | What it does |
+|-|-|
+| `:by_total` | Puts the lower total ahead. |
+| `:by_majority` | Puts the lower majority place ahead, and uses the total only between equal ones. |
+| `:complete` | Refuses a ballot that doesn't rank the whole field. |
+| `:last` | Counts the items that a ballot leaves out as one tie, behind all that it names. |
+| `chair` | Optionally, the index of a ballot. It counts as usual, and items that the method finds equal go in its order. Otherwise they're tied. |
+
+`outcome.ranking` is an ordinary ranking. Its ties list their items in the order in which they were first met, reading the ballots in order, each from the top. `outcome.figures(item)` is none for an item outside the field, and isn't altered by later changes to the result or the ballots.
+
+| Figure | What it is |
+|-|-|
+| `total` | The sum of the item's fractional places, each times its ballot's weight |
+| `majority_place` | The best place such that ballots with more than half of all the weight put the item there or better |
+| `is_decided_by_chair` | Whether the chair's ballot separated it from at least one equal item |
+
+`combine` fails with the first `CannotCombine` that applies:
+1. `:weight_too_low(index)`, for the first ballot whose weight is below 1.
+2. `:weights_too_large`, if they add up to more than 1,000,000,000.
+3. `:no_such_chair`.
+4. `:incomplete_ballot(index, item)`, for the first ballot that lacks an item under `:complete`, and the first met of those that it lacks.
+5. `:total_too_large`, if one doesn't fit in a `Fractional`. That takes a field of over 900 million items.
+
+The message names the missing item, so a `CannotCombine` can only be printed if your items can.
+
+The time depends on how many items the ballots name, and not on how many they leave out. Ten thousand ballots of 100 items, or ten of 100,000, take up to about a second.
+
 ## What's proved
 - No group is empty, and each ranked item is in exactly one group, once.
 - Tied items have the same place. After any change, all three styles are what you'd get by counting from the top, and they agree on who is ahead.
@@ -68,9 +117,17 @@ A spot is `:first`, `:last`, `:before(anchor)`, `:after(anchor)` or `:tied_with(
 - A tie lists its items in the order in which they joined it. A change adds its item at the end of a tie or takes it out, and never reorders the rest.
 - A change is refused exactly when its item or anchor is missing, or a new item is already ranked. The refusal gives the right reason, and nothing changes.
 - `from_lists` gives just the groups that it was passed, or else names the first faulty group and its fault. It always restores what `to_lists` returned.
-- No call panics, apart from `top` with a negative count. So no index is out of range, no position overflows, and none of the source's three `panic` calls is ever reached, including the one for an item that's missing from its own group.
+- No call panics, apart from `top` with a negative count. So no index is out of range, no position overflows, and none of the source's five `panic` calls is ever reached, including the one for an item that's missing from its own group.
 
-The rules about what you can read back are in proved.stet, and those about changes are on the methods.
+Of combining:
+- It gives the first refusal that applies, with the right ballot and item, and otherwise succeeds.
+- Just the field's items are ranked and have figures, and all three figures are as described above.
+- The method says which of any two items is ahead, and the chair does if they're equal. Otherwise they're tied, and listed as they were first met.
+- If no ballot puts B ahead of A, the result doesn't either. If some ballot also puts A ahead of B, so does the result.
+- Totals are exact, and add up to what they would if every ballot ranked the whole field without ties.
+- Reordering the ballots while keeping the same chair, or splitting a ballot's weight between two copies of it, changes no item's place or figures.
+
+The rules about what you can read back are in proved.stet, and those about changes are on the methods. Those about combining are on `combine`, and in proved_voting.stet.
 
 ### Where the proofs stop
 - These rules are proved for items that are Ints, Texts, or records of a Text and an Int. Other item types run the same code, but aren't proved here.
@@ -79,9 +136,12 @@ The rules about what you can read back are in proved.stet, and those about chang
 ## What's only tested
 - `top` checks at run time that its count isn't negative, and a test sees it panic.
 - What the calls return is a copy, which later changes don't affect.
+- Combining leaves the ballots unchanged, and later changes to them or to the result don't alter the figures.
 - Each failure has its message.
 - Appending and looking up take constant time, on average. test/constant_time.stet, which test/large.stet runs, fails if either is over ten times as slow among 50,000 items as among 200.
 
-The times of the other calls are only measured, by test/large.stet, which checks their answers on a million items.
+The times of the other calls are only measured, by test/large.stet, which checks their answers on a million items. test/large_vote.stet combines a million places, and fails if that takes over 30 seconds.
 
 The tests also compare the package with a model that counts scores: on every change to every pattern of ties among up to five items, and on random series of changes to up to fifty items, which start in ties of up to forty.
+
+`combine` is compared with a model that goes through every ballot for every item: on every pair of ballots with up to three items, and on random sets of up to seven ballots and twelve items.
