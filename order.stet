@@ -88,6 +88,19 @@ pub fn Order.move(edit self, item: T, slot: Slot) {
   @put(item, Slot { ..slot, at })
 }
 
+// Takes out the groups from position `start` on, and returns them as an order of their own.
+pub fn Order.split_off(edit self, start: Int) -> Order<T> {
+  require 0 <= start <= @groups.size
+
+  claim identical(@groups, (old @groups)[..start])
+  claim identical(result.groups, (old @groups)[start..])
+
+  var positions = @positions.filter((_, at) => at >= start)
+  for _, edit at in positions { at -= start }
+  @positions.retain((_, at) => at < start)
+  Order { groups: @groups.split_off(start), positions }
+}
+
 // Adds `step` to each position that's `start` or later. One pass over the whole map is quicker than
 // hashing each item that moved.
 fn shift<T: Key>(edit positions: Map<T, Int>, start: Int, step: Int) {

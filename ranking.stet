@@ -66,6 +66,20 @@ InvalidGroups is Shown {
   }
 }
 
+// Why a ranking wasn't cut. `splits_tie` holds the tie that the count falls within, and how many
+// places are left for its items.
+pub type CannotCut<T> = negative_count | splits_tie(Group<T>, Int)
+
+CannotCut<T> is Shown {
+  fn text(self) -> Text {
+    match self {
+      :negative_count => "the number of items to keep can't be negative"
+      :splits_tie(tie, places_left) => "the cut would split the tie at place "
+        + "{tie.place.competition}, keeping {places_left} of its {tie.items.size} items"
+    }
+  }
+}
+
 pub fn Ranking.new() -> Ranking<T> {
   claim never panics
   claim every item: T { not result.has(item) }
@@ -254,6 +268,27 @@ pub fn Ranking.remove(edit self, item: T) fails Refusal {
   at = @order.positions.get(item) else fail :not_ranked
   @order.remove(item)
   renumber(edit @places, @order.groups, at)
+}
+
+// Keeps the best `count` items, and returns the rest as a ranking of their own, the reserves. If
+// that would split a tie, the refusal reports the tie, for the caller to settle.
+pub fn Ranking.cut(edit self, count: Int) -> Ranking<T> fails CannotCut<T> {
+  if count < 0 { fail :negative_count }
+
+  var kept = 0, places_left = count
+  while kept < @order.groups.size and places_left > 0 {
+    size = @order.groups[kept].size
+    if size > places_left { fail :splits_tie(@group_at(kept), places_left) }
+    places_left -= size
+    kept += 1
+  }
+
+  order = @order.split_off(kept)
+  @places.truncate(kept)
+
+  var numbered = List<Place>()
+  renumber(edit numbered, order.groups, 0)
+  Ranking { order, places: numbered }
 }
 
 fn Ranking.group_at(self, at: Int) -> Group<T> {

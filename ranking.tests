@@ -160,6 +160,70 @@ expect cut("a=b", 1) == ("", "a=b", 1)
 expect cut("", 10) == ("", none, 10)
 expect cut("a", Int.max_value()) == ("a", none, Int.max_value() - 1)
 
+// Returns the shortlist and the reserves.
+fn after_cut(layout: Str, count: Int) -> (Text, Text) {
+  var ranking = ranked(layout)
+  reserves = ranking.cut(count)
+  (layout_of(ranking.groups()), layout_of(reserves.groups()))
+}
+
+test "a cut keeps the best items, and the reserves are counted from 1 again" {
+  var ranking = ranked("a b c d e")
+  reserves = ranking.cut(3)
+  expect layout_of(ranking.groups()) == "a b c" and layout_of(reserves.groups()) == "d e"
+  expect ranking.place("d") is none
+  expect reserves.place("d") == Place { competition: 1, dense: 1, fractional: 1.0 }
+}
+
+test "a cut keeps the ties on each side of it, in their listed order" {
+  var ranking = ranked("a c=b d f=e g")
+  reserves = ranking.cut(4)
+  expect layout_of(ranking.groups()) == "a c=b d" and layout_of(reserves.groups()) == "f=e g"
+  expect ranking.place("b") == Place { competition: 2, dense: 2, fractional: 2.5 }
+  expect reserves.place("e") == Place { competition: 1, dense: 1, fractional: 1.5 }
+  expect reserves.place("g") == Place { competition: 3, dense: 2, fractional: 3.0 }
+}
+
+expect after_cut("a=b c", 0) == ("", "a=b c")
+expect after_cut("a=b c", each(3, 4, Int.max_value())) == ("a=b c", "")
+expect after_cut("", each(0, 5)) == ("", "")
+
+test "a cut to a negative count is refused, and changes nothing" {
+  layout = each("a b", "")
+  var ranking = ranked(layout)
+  expect ranking.cut(each(-1, Int.min_value())) fails :negative_count
+  expect ranking.groups() == ranked(layout).groups()
+}
+
+test "a cut within a tie is refused with that tie, and changes nothing" {
+  var ranking = ranked("a d=b=c e")
+  (count, places_left) = each((2, 1), (3, 2))
+  place = Place { competition: 2, dense: 2, fractional: 3.0 }
+  tie = Group<Text> { place, items: ["d", "b", "c"] }
+  expect ranking.cut(count) fails :splits_tie(reported, left)
+    and reported == tie
+    and left == places_left
+  expect ranking.groups() == ranked("a d=b=c e").groups()
+}
+
+test "a refused cut goes through once the tie is settled" {
+  var ranking = ranked("a b=c d")
+  expect ranking.cut(2) fails :splits_tie(_, 1)
+  ranking.break_tie("c", :ahead)
+  reserves = ranking.cut(2)
+  expect layout_of(ranking.groups()) == "a c" and layout_of(reserves.groups()) == "b d"
+}
+
+test "changing the shortlist or the reserves doesn't affect the other" {
+  var ranking = ranked("a b c d")
+  var reserves = ranking.cut(2)
+  ranking.remove("b")
+  ranking.insert("c", :last)
+  expect layout_of(ranking.groups()) == "a c" and layout_of(reserves.groups()) == "c d"
+  reserves.remove("c")
+  expect layout_of(ranking.groups()) == "a c" and layout_of(reserves.groups()) == "d"
+}
+
 test "a ranking is restored from its lists" {
   original = ranked(each("", "a", "a=b", "a c=b d=e=f g"))
   restored = Ranking<Text>.from_lists(original.to_lists())
@@ -180,4 +244,7 @@ test "each failure has a message" {
   expect "{Refusal.anchor_not_ranked}" == "the item to put it with isn't in the ranking"
   expect "{InvalidGroups.empty_group(1)}" == "the group at index 1 is empty"
   expect "{InvalidGroups.repeated_item(2)}" == "the group at index 2 repeats an item"
+  expect "{CannotCut<Text>.negative_count}" == "the number of items to keep can't be negative"
+  expect "{CannotCut<Text>.splits_tie(ranked("a=b c d=e=f").groups()[2], 1)}"
+    == "the cut would split the tie at place 4, keeping 1 of its 3 items"
 }

@@ -43,6 +43,15 @@ test "by majority, a hostile minority can't sink the winner" {
   expect majority_places(outcome, "A B C D E") == [1.0, 2.0, 3.0, 4.0, 5.0]
 }
 
+test "a combined result can be cut, which leaves its figures alone" {
+  ballots = [ballot("A, B, C, D, E", 3), ballot("B, C, D, E, A", 2)]
+  var outcome = combine(ballots, :by_total, :complete)
+  expect outcome.ranking.cut(2) fails :splits_tie(tie, 1) and tie.items == ["A", "C"]
+  reserves = outcome.ranking.cut(4)
+  expect layout_of(outcome) == "B, A=C, D" and reserves.to_lists() == [["E"]]
+  expect totals(outcome, "B E") == [8.0, 23.0]
+}
+
 test "exactly half of the weight is no majority" {
   ballots = [ballot("A, B, C"), ballot("C, B, A")]
   method = each(Method.all)

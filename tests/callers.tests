@@ -115,6 +115,14 @@ test "a combined ranking can be saved, and used as a ballot" {
   expect final.ranking.to_lists() == [[bo, ann]]
 }
 
+test "a shortlist and its reserves can be saved, and used as ballots" {
+  var cakes = Ranking<Text>.from_lists([["Lemon"], ["Plum"], ["Ginger", "Carrot"], ["Walnut"]])
+  reserves = cakes.cut(2)
+  part = each(cakes, reserves)
+  expect Ranking<Text>.from_lists(part.to_lists()).groups() == part.groups()
+  expect combine([Ballot { ranking: part }], :by_total, :complete).ranking.groups() == part.groups()
+}
+
 // Its field is private, so it can't be printed.
 type Token { number: Int }
 
@@ -125,4 +133,11 @@ test "items that can't be printed can still be combined" {
   expect combine([named, blank], :by_total, :complete) fails :incomplete_ballot(1, Token {
     number: 1,
   })
+}
+
+test "items that can't be printed can be cut, and the refusal can still be printed" {
+  var tokens = Ranking<Token>.from_lists([[Token { number: 1 }, Token { number: 2 }]])
+  expect tokens.cut(1) fails refusal
+    and "{refusal}" == "the cut would split the tie at place 1, keeping 1 of its 2 items"
+  expect tokens.cut(0).size() == 2
 }
