@@ -1,7 +1,7 @@
 // Compares the package with a slow model that has no groups. The model gives each item a score, and
 // works out every answer by counting.
 import random
-import ranking { Fractional, Group, Place, Ranking, Refusal, Side, Spot }
+import ranking { CannotCut, Fractional, Group, Place, Ranking, Refusal, Side, Spot }
 
 // With so few items, random steps often name the same one.
 type Few = Int where 0 <= it < 6
@@ -147,17 +147,20 @@ fn every_step() -> List<Step<Few>> {
   steps
 }
 
-test "every change to every pattern of ties among up to five items agrees with the model" {
-  size = each(0..=5)
-
-  // Each bit says whether an item is tied with the one before it.
-  ties = each(0..1 << max(size - 1, 0))
-  var start = Model<Few> {}
+// Each bit of `ties` says whether an item is tied with the one before it.
+fn pattern(size: Int, ties: Int) -> Model<Few> {
+  var model = Model<Few> {}
   for item in 0..size {
     is_tied = item > 0 and ((ties >> (item - 1)) & 1) == 1
-    expect start.put(item, if is_tied { :tied_with(item - 1) } else { :last }) is none
+    expect model.put(item, if is_tied { :tied_with(item - 1) } else { :last }) is none
   }
 
+  model
+}
+
+test "every change to every pattern of ties among up to five items agrees with the model" {
+  size = each(0..=5)
+  start = pattern(size, each(0..1 << max(size - 1, 0)))
   lists = start.groups().map(group => group.items)
   for step in every_step() {
     var real = Ranking<Few>.from_lists(lists), model = copy start
@@ -199,4 +202,61 @@ test "a longer ranking, with wide ties, agrees with the model" (seed: u64) {
   }
 
   expect_same(real, model, items)
+}
+
+// The best `count` items are those with fewer than `count` ahead of them. If there are too many of
+// those, the worst of them are a tie that doesn't fit.
+fn Model.cut(edit self, count: Int) -> Model<Item> fails CannotCut<Item> {
+  if count < 0 { fail :negative_count }
+  best = @entries.filter(entry => @count_ahead(entry.score) < count)
+  if best.size > count and best.map(entry => entry.score).max() is some(worst) {
+    fail :splits_tie(@group(worst), count - @count_ahead(worst))
+  }
+
+  var reserves = Model { entries: @entries.filter(entry => not best.has(entry)) }
+  reserves.space_out()
+  @entries = best
+  reserves
+}
+
+// Cuts both, and then makes the same changes to the shortlist and to the reserves.
+fn expect_same_cut<Item: Key + Copy + Owned>(
+  start: Model<Item>,
+  count: Int,
+  steps: [Step<Item>],
+  items: [Item],
+) {
+  var real = Ranking<Item>.from_lists(start.groups().map(group => group.items)), model = copy start
+  var model_reserves = model.cut(count) catch refusal {
+    expect real.cut(count) fails real_refusal and real_refusal == refusal
+    expect_same(real, start, items)
+    return
+  }
+
+  var reserves = real.cut(count)
+  expect_same(real, model, items)
+  expect_same(reserves, model_reserves, items)
+  for step in steps {
+    expect apply(edit real, step) == model.apply(step)
+    expect apply(edit reserves, step) == model_reserves.apply(step)
+    expect real.groups() == model.groups() and reserves.groups() == model_reserves.groups()
+  }
+}
+
+test "every cut of every pattern of ties among up to six items agrees with the model" {
+  size = each(0..=6)
+  start = pattern(size, each(0..1 << max(size - 1, 0)))
+  for count in -1..=size + 1 { expect_same_cut(start, count, [], few) }
+}
+
+test "a longer ranking agrees with the model through a cut and later changes" (seed: u64) {
+  var rng = random.new(seed), items = List.filled_by(30, item => Int(item)), start = Model<Int> {}
+  rng.shuffle(edit items)
+  for at, item in items[..25] {
+    is_tied = at > 0 and rng.below(3) == 0
+    expect start.put(item, if is_tied { :tied_with(items[at - 1]) } else { :last }) is none
+  }
+
+  steps = List.filled_by(10, _ => random_step(edit rng, items.size))
+  expect_same_cut(start, rng.below(27), steps, items)
 }
