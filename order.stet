@@ -1,5 +1,7 @@
 // A sequence of tied groups, with an index that finds any item's group in constant time.
 
+part proofs/order
+
 pub type Order<T: Key + Copy + Owned> {
   pub readonly groups: List<List<T>>,
   // The position in `groups` of each item's group.
@@ -98,7 +100,10 @@ pub fn Order.split_off(edit self, start: Int) -> Order<T> {
   var positions = @positions.filter((_, at) => at >= start)
   for _, edit at in positions { at -= start }
   @positions.retain((_, at) => at < start)
-  Order { groups: @groups.split_off(start), positions }
+  groups = @groups.split_off(start)
+  proof index_counts_items(@positions, @groups)
+  proof index_counts_items(positions, groups)
+  Order { groups, positions }
 }
 
 // Adds `step` to each position that's `start` or later. One pass over the whole map is quicker than

@@ -154,6 +154,7 @@ pub fn no_argument_causes_a_panic<T: Key + Copy + Owned>(edit ranking: Ranking<T
     :tie(item, anchor) => ranking.tie(item, anchor)
     :break_tie(item, side) => ranking.break_tie(item, side)
     :remove(item) => ranking.remove(item)
+    :cut(count) => _ = ranking.cut(count) catch _ { return }
   }
 }
 
@@ -166,6 +167,7 @@ pub type Call<T> =
   | tie(T, T)
   | break_tie(T, Side)
   | remove(T)
+  | cut(Int)
 
 // A generic method or rule is only proved for the item types that it's called with. This calls each
 // one that has claims, for an Int, a Text and a record. The arguments' values don't matter.

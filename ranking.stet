@@ -273,10 +273,49 @@ pub fn Ranking.remove(edit self, item: T) fails Refusal {
 // Keeps the best `count` items, and returns the rest as a ranking of their own, the reserves. If
 // that would split a tie, the refusal reports the tie, for the caller to settle.
 pub fn Ranking.cut(edit self, count: Int) -> Ranking<T> fails CannotCut<T> {
+  claim never panics
+  claim if count < 0 {
+    fails :negative_count
+  } else if any group in (old self).groups() { straddles(group, count) } {
+    fails :splits_tie(tie, places_left)
+      and (old self).groups().has(tie)
+      and straddles(tie, count)
+      and places_left == count - (tie.place.competition - 1)
+  } else {
+    succeeds
+  }
+
+  claim if fails { identical(self, old self) }
+  claim if succeeds { @size() == min(count, (old self).size()) }
+  claim if succeeds {
+    identical(@to_lists() + result.to_lists(), (old self).to_lists())
+  }
+
+  // Nobody is lost, added or in both, and any two that stay together compare as they did.
+  claim if succeeds {
+    every item: T {
+      (@has(item) or result.has(item)) == (old self).has(item)
+        and not (@has(item) and result.has(item))
+    }
+  }
+
+  claim if succeeds { @compares_as(old self) and result.compares_as(old self) }
+
+  // Nobody is made a reserve while someone who was tied with them, or behind them, is kept.
+  claim if succeeds {
+    every a: T {
+      every b: T {
+        if @has(a) and result.has(b) { (old self).is_ahead(a, b) }
+      }
+    }
+  }
+
   if count < 0 { fail :negative_count }
 
   var kept = 0, places_left = count
   while kept < @order.groups.size and places_left > 0 {
+    invariant 0 <= places_left == count - items_in(@order.groups[..kept])
+
     size = @order.groups[kept].size
     if size > places_left { fail :splits_tie(@group_at(kept), places_left) }
     places_left -= size
@@ -343,6 +382,20 @@ pub spec fn Ranking.keeps_others(self, item: T, earlier: Ranking<T>) -> Bool {
       a == item or b == item or @is_ahead(a, b) == earlier.is_ahead(a, b)
     }
   }
+}
+
+// Whether any two of its items compare as they did earlier.
+pub spec fn Ranking.compares_as(self, earlier: Ranking<T>) -> Bool {
+  every a: T {
+    every b: T {
+      if @has(a) and @has(b) { @is_ahead(a, b) == earlier.is_ahead(a, b) }
+    }
+  }
+}
+
+// Whether the group covers both position `count` and the one after it.
+pub spec fn straddles<T>(group: Group<T>, count: Int) -> Bool {
+  group.place.competition <= count < group.place.competition + group.items.size - 1
 }
 
 // Whether every other item's group lists its items as it did earlier, except that `item` is at the

@@ -7,6 +7,7 @@ pub module
 
 must only panic explicitly
 
+import ./order { groups_join_without_repeats }
 import ./places { Fractional }
 import ./ranking { Ranking, are_groups }
 import ./standings { Score, Standing, lists_ties_as_in, ranked, scores_split_by_chair }

@@ -12,19 +12,6 @@ pub proof fn lists_each_item_once<T: Key + Copy + Owned>(ranking: Ranking<T>) {
   groups_join_without_repeats(ranking.to_lists())
 }
 
-proof fn groups_join_without_repeats<T: Equal + Exact>(groups: [List<T>]) {
-  require are_groups(groups)
-
-  spec items = groups.flat_map(group => group)
-
-  claim items.all_distinct(item => item) and items.size == groups.sum(group => group.size)
-  claim every item in items {
-    any group in groups { group.has(item) }
-  }
-
-  if groups.size > 0 { groups_join_without_repeats(groups[..groups.size - 1]) }
-}
-
 pub proof fn field_is_every_item<T: Key + Copy + Owned>(ballots: [Ballot<T>]) {
   claim field_of(ballots).all_distinct(item => item)
   claim every item: T {

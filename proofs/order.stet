@@ -1,0 +1,32 @@
+// The lemmas behind order.stet's claims.
+part of order
+
+import ../ranking { are_groups }
+
+// An index that agrees with the groups has as many entries as they have items.
+proof fn index_counts_items<T: Key + Copy>(positions: Map<T, Int>, groups: [List<T>]) {
+  require are_groups(groups)
+  require every item: T {
+    positions.has(item) == any group in groups { group.has(item) }
+  }
+
+  claim positions.size == groups.sum(group => group.size)
+
+  spec items = groups.flat_map(group => group)
+  groups_join_without_repeats(groups)
+  pigeonhole(items, item => item, positions.keys())
+  pigeonhole(positions.keys(), item => item, items)
+}
+
+pub proof fn groups_join_without_repeats<T: Equal + Exact>(groups: [List<T>]) {
+  require are_groups(groups)
+
+  spec items = groups.flat_map(group => group)
+
+  claim items.all_distinct(item => item) and items.size == groups.sum(group => group.size)
+  claim every item in items {
+    any group in groups { group.has(item) }
+  }
+
+  if groups.size > 0 { groups_join_without_repeats(groups[..groups.size - 1]) }
+}
