@@ -49,6 +49,7 @@ A `Place` has a field for each style. Here the middle two of four items are tied
 | `tie(item, anchor)` | Moves an item into the anchor's group. |
 | `break_tie(item, side)` | Takes an item out of its tie, to just `:ahead` of the rest or just `:behind` them. If it isn't tied, nothing changes. |
 | `remove(item)` | Removes an item. |
+| `cut(count)` | Keeps the best `count` items, or all if there are fewer, and returns the rest as a ranking of their own, the reserves. |
 | `size()`, `has(item)` | Counts the items, or says whether one is ranked. |
 | `place(item)`, `group_of(item)` | Returns an item's `Place` or its `Group`, or none if it isn't ranked. |
 | `groups()` | Returns every `Group`, best first. Each has a `place`, and its `items` in the order in which they joined it. |
@@ -57,7 +58,9 @@ A `Place` has a field for each style. Here the middle two of four items are tied
 
 A spot is `:first`, `:last`, `:before(anchor)`, `:after(anchor)` or `:tied_with(anchor)`. `:before` and `:after` go past the anchor's whole group. A change that can't be made fails with a `Refusal`: `:already_ranked`, `:not_ranked` or `:anchor_not_ranked`.
 
-`size`, `has` and `place` take constant time, and so does inserting `:last` or into the last group (amortized). Other changes take time in proportion to the ranking's size, up to about 20 ms for a million items. So build a long ranking from the best item down, or with `from_lists`: inserting 100,000 items `:first` takes about 15 seconds. The other calls return copies, which later changes don't affect.
+`cut` fails with a `CannotCut` instead: `:negative_count`, or `:splits_tie(tie, places_left)` if the count falls within a tie, as in cutting "A, B=C, D" to 2. Break that tie or choose another count, and cut again.
+
+`size`, `has` and `place` take constant time, and so does inserting `:last` or into the last group (amortized). Other changes take time in proportion to the ranking's size, up to about 20 ms for a million items, or 150 ms for `cut`. So build a long ranking from the best item down, or with `from_lists`: inserting 100,000 items `:first` takes about 15 seconds. The other calls return copies, which later changes don't affect.
 
 ## Combining rankings
 The module `voting` combines any number of rankings, called ballots, into one. Each has a `weight`, which is 1 unless you give it. The field is every item that's on any ballot.
@@ -113,11 +116,16 @@ The time depends on how many items the ballots name, and not on how many they le
 - Tied items have the same place. After any change, all three styles are what you'd get by counting from the top, and they agree on who is ahead.
 - Fractional places are exact, and for n items they add up to n(n + 1) / 2.
 - `top` returns a tie whole or not at all. A group is inside exactly when it's within the cutoff however its tie is broken, and it's straddling exactly when that would decide.
-- A change puts its item where it was asked, or removes it, and never alters how any two others compare.
-- A tie lists its items in the order in which they joined it. A change adds its item at the end of a tie or takes it out, and never reorders the rest.
-- A change is refused exactly when its item or anchor is missing, or a new item is already ranked. The refusal gives the right reason, and nothing changes.
+- A change to one item puts it where it was asked, or removes it, and never alters how any two others compare.
+- A tie lists its items in the order in which they joined it. A change to one item adds it at the end of a tie or takes it out, and never reorders the rest.
+- A change to one item is refused exactly when the item or its anchor is missing, or a new item is already ranked. The refusal gives the right reason, and nothing changes.
 - `from_lists` gives just the groups that it was passed, or else names the first faulty group and its fault. It always restores what `to_lists` returned.
 - No call panics, apart from `top` with a negative count. So no index is out of range, no position overflows, and none of the source's five `panic` calls is ever reached, including the one for an item that's missing from its own group.
+
+Of cutting:
+- The shortlist has `count` items, or all of them if there are fewer, and each was ahead of every reserve. So no tie is split.
+- Every item ends up on the shortlist or among the reserves, and never in both. Any two that end up together compare as they did, and each tie keeps its listed order.
+- A cut is refused exactly when its count is negative or falls within a tie. The refusal gives that tie and the places left for it, and nothing changes.
 
 Of combining:
 - It gives the first refusal that applies, with the right ballot and item, and otherwise succeeds.
@@ -136,12 +144,13 @@ The rules about what you can read back are in proved.stet, and those about chang
 ## What's only tested
 - `top` checks at run time that its count isn't negative, and a test sees it panic.
 - What the calls return is a copy, which later changes don't affect.
+- After a cut, changing the shortlist or the reserves doesn't affect the other.
 - Combining leaves the ballots unchanged, and later changes to them or to the result don't alter the figures.
 - Each failure has its message.
 - Appending and looking up take constant time, on average. test/constant_time.stet, which test/large.stet runs, fails if either is over ten times as slow among 50,000 items as among 200.
 
-The times of the other calls are only measured, by test/large.stet, which checks their answers on a million items. test/large_vote.stet combines a million places, and fails if that takes over 30 seconds.
+The times of the other calls are only measured, by test/large.stet, which checks their answers on a million items. test/large_cut.stet cuts a million items and test/large_vote.stet combines a million places, and each fails if a call takes over 30 seconds.
 
-The tests also compare the package with a model that counts scores: on every change to every pattern of ties among up to five items, and on random series of changes to up to fifty items, which start in ties of up to forty.
+The tests also compare the package with a model that counts scores: on every change to every pattern of ties among up to five items, and on random series of changes to up to fifty items, which start in ties of up to forty. Cuts are compared at every count on every pattern of up to six items, and on random rankings of 25, whose two parts are then changed.
 
 `combine` is compared with a model that goes through every ballot for every item: on every pair of ballots with up to three items, and on random sets of up to seven ballots and twelve items.
