@@ -113,14 +113,14 @@ The time depends on how many items the ballots name, and not on how many they le
 
 ## What's proved
 - No group is empty, and each ranked item is in exactly one group, once.
-- Tied items have the same place. After any change, all three styles are what you'd get by counting from the top, and they agree on who is ahead.
+- Tied items have the same place. After any change, each place is what you'd get by counting from the top, and the three styles agree on who is ahead.
 - Fractional places are exact, and for n items they add up to n(n + 1) / 2.
-- `top` returns a tie whole or not at all. A group is inside exactly when it's within the cutoff however its tie is broken, and it's straddling exactly when that would decide.
+- `top` returns a tie whole or not at all. The groups `inside` are just those that fit wholly within the count. If the count falls within a tie, that tie is `straddling`.
 - A change to one item puts it where it was asked, or removes it, and never alters how any two others compare.
 - A tie lists its items in the order in which they joined it. A change to one item adds it at the end of a tie or takes it out, and never reorders the rest.
 - A change to one item is refused exactly when the item or its anchor is missing, or a new item is already ranked. The refusal gives the right reason, and nothing changes.
-- `from_lists` gives just the groups that it was passed, or else names the first faulty group and its fault. It always restores what `to_lists` returned.
-- No call panics, apart from `top` with a negative count. So no index is out of range, no position overflows, and none of the source's five `panic` calls is ever reached, including the one for an item that's missing from its own group.
+- `from_lists` builds just the groups that you pass, or names the first one that's empty or repeats an item. It always restores what `to_lists` returned.
+- No call panics, apart from `top` with a negative count. The five `panic` calls that `stet add` reports are never reached.
 
 Of cutting:
 - The shortlist has `count` items, or all of them if there are fewer, and each was ahead of every reserve. So no tie is split.
@@ -129,8 +129,8 @@ Of cutting:
 
 Of combining:
 - It gives the first refusal that applies, with the right ballot and item, and otherwise succeeds.
-- Just the field's items are ranked and have figures, and all three figures are as described above.
-- The method says which of any two items is ahead, and the chair does if they're equal. Otherwise they're tied, and listed as they were first met.
+- Every item on a ballot is ranked and has figures, and no other item does. All three figures are worked out as described above. That `figures` hands back `is_decided_by_chair` unaltered is only tested.
+- Items go in the method's order, and those that it finds equal go in the chair's order. Any that are still equal are tied, and listed as they were first met.
 - If no ballot puts B ahead of A, the result doesn't either. If some ballot also puts A ahead of B, so does the result.
 - Totals are exact, and add up to what they would if every ballot ranked the whole field without ties.
 - Reordering the ballots while keeping the same chair, or splitting a ballot's weight between two copies of it, changes no item's place or figures.
@@ -139,7 +139,8 @@ The rules about what you can read back are in proved.stet, and those about chang
 
 ### Where the proofs stop
 - These rules are proved for items that are Ints, Texts, or records of a Text and an Int. Other item types run the same code, but aren't proved here.
-- They assume that Stet's standard library keeps its claims, and that memory doesn't run out.
+- If your program calls `cut`, `stet release` proves some of the package again for your item type. That fails today for `List<Text>` and `List<Int>` (see REVIEWS.md). Putting the `List<Text>` in a record gets it through.
+- The proofs assume that Stet's standard library keeps its claims, and that memory doesn't run out.
 
 ## What's only tested
 - `top` checks at run time that its count isn't negative, and a test sees it panic.
