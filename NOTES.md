@@ -1,7 +1,7 @@
 # Notes
 
 ## Open questions
-- **What should a cut do when its count falls within a tie,** as in cutting "A, B=C, D" to 2? The ticket says that the ranking keeps that many items, but neither B nor C is the better one, and rule 4 forbids parting them unreported. So the cut is refused, and the refusal gives the tie and the places left for it. The caller can break the tie or choose another count. It could instead keep the whole tie, reserve the whole tie, or split it in its listed order and report that, but each of those decides who reaches the final.
+None.
 
 ## Rules that must always hold
 1. Tied items have the same place, and an item that's ahead of another has a better place, in every numbering style.
@@ -19,6 +19,7 @@
 13. Combining leaves the ballots unchanged, and later changes to them or to the result don't alter the figures.
 14. After a cut, every item is either on the shortlist or among the reserves, and never in both.
 15. Any two items that a cut leaves in the same ranking compare as they did before.
+16. A command, a web page, a package or a library that uses this package as README.md says can be shipped, without trusting or editing it.
 
 ## Other rules
 - Items are told apart by `==`, so two spellings of a name are two items.

@@ -206,6 +206,12 @@ test "a cut within a tie is refused with that tie, and changes nothing" {
   expect ranking.groups() == ranked("a d=b=c e").groups()
 }
 
+test "a cut between two tied items is refused, with the tie and one place left" {
+  var ranking = ranked("a b=c d")
+  expect ranking.cut(2) fails :splits_tie(tie, 1) and tie.items == ["b", "c"]
+  expect ranking.groups() == ranked("a b=c d").groups()
+}
+
 test "a refused cut goes through once the tie is settled" {
   var ranking = ranked("a b=c d")
   expect ranking.cut(2) fails :splits_tie(_, 1)
