@@ -1,0 +1,44 @@
+#!/bin/sh
+# A web page that uses a ranking can be released. The release runs the page's test.
+. test/shipping/helpers.sh
+
+new_caller page web
+
+cat > site/src/app.tests <<'END'
+import test_tabs { css, open_tab }
+
+test "the button shows the size, and inserts its item once" with test_tabs {
+  tab = open_tab("/")
+  expect tab.texts(css("button")) == ["0"]
+  tab.click(css("button"))
+  expect tab.texts(css("button")) == ["1"]
+  tab.click(css("button"))
+  expect tab.texts(css("button")) == ["1"]
+}
+END
+
+cat > site/src/app.stet <<'END'
+import local/ranking { Ranking }
+
+var cakes = Ranking<Text>.new()
+
+view Page() {
+  <button on.click={@cakes.insert("Lemon", :last) catch _ {}}>{@cakes.size()}</button>
+}
+END
+stet release
+
+cat > site/src/app.stet <<'END'
+import local/ranking { Ranking }
+
+data Cake { name: Text, number: Int }
+
+const lemon = Cake { name: "Lemon", number: 1 }
+
+var cakes = Ranking<Cake>.new()
+
+view Page() {
+  <button on.click={@cakes.insert(lemon, :last) catch _ {}}>{@cakes.size()}</button>
+}
+END
+stet release
