@@ -29,3 +29,17 @@ expect_output() {
     exit 1
   fi
 }
+
+# add_every_call FOLDER [DECLARATION]: copies in every_call.stet, having checked that it leaves out
+# no call. The declaration is that of its Item type.
+add_every_call() {
+  source=$package/test/shipping/every_call.stet
+  modules=$(grep -l '^pub module' "$package"/*.stet)
+  for call in $(sed -nE 's/^pub (inline )?fn (\w+\.)?(\w+).*/\3/p' $modules); do
+    grep -qE "\b$call\(" "$source" || { echo "every_call.stet doesn't call $call" >&2; exit 1; }
+  done
+
+  item=${2:-type Item = Text}
+  sed -e 's#^import ranking#import local/ranking#' -e "s#^pub type Item = Text#pub $item#" \
+    "$source" > "$1/every_call.stet"
+}
