@@ -1,7 +1,7 @@
 # ranking
 A Stet package for a hand-arranged ranking in which several items may share a place. It keeps an ordered sequence of tied groups, with no scores behind it, and keeps competition, dense and fractional places current through every move.
 
-Add it to your project with `stet add PATH/TO/THIS/FOLDER local/ranking`.
+Add it to your project with `stet add PATH/TO/THIS/FOLDER local/ranking`. A command, a web page, another package or a library for another language can use it, and ships in the usual way.
 
 ```stet
 import local/ranking { Ranking }
@@ -120,7 +120,7 @@ The time depends on how many items the ballots name, and not on how many they le
 - A tie lists its items in the order in which they joined it. A change to one item adds it at the end of a tie or takes it out, and never reorders the rest.
 - A change to one item is refused exactly when the item or its anchor is missing, or a new item is already ranked. The refusal gives the right reason, and nothing changes.
 - `from_lists` builds just the groups that you pass, or names the first one that's empty or repeats an item. It always restores what `to_lists` returned.
-- No call panics, apart from `top` with a negative count. The five `panic` calls that `stet add` reports are never reached.
+- No call panics, apart from `top` with a negative count. The `panic` calls that `stet add` reports are never reached, and the guards that it calls unproved never fail.
 
 Of cutting:
 - The shortlist has `count` items, or all of them if there are fewer, and each was ahead of every reserve. So no tie is split.
@@ -139,7 +139,6 @@ The rules about what you can read back are in proved.stet, and those about chang
 
 ### Where the proofs stop
 - These rules are proved for items that are Ints, Texts, or records of a Text and an Int. Other item types run the same code, but aren't proved here.
-- If your program calls `cut`, `stet release` proves some of the package again for your item type. That fails today for `List<Text>` and `List<Int>` (see REVIEWS.md). Putting the `List<Text>` in a record gets it through.
 - The proofs assume that Stet's standard library keeps its claims, and that memory doesn't run out.
 
 ## What's only tested
@@ -148,6 +147,7 @@ The rules about what you can read back are in proved.stet, and those about chang
 - After a cut, changing the shortlist or the reserves doesn't affect the other.
 - Combining leaves the ballots unchanged, and later changes to them or to the result don't alter the figures.
 - Each failure has its message.
+- Your work can be shipped. The scripts test/ship_*.sh add the package to new projects, and release or publish a command, a page, a package and libraries for six languages that make every call. They release the command with eleven types of item.
 - Appending and looking up take constant time, on average. test/constant_time.stet, which test/large.stet runs, fails if either is over ten times as slow among 50,000 items as among 200.
 
 The times of the other calls are only measured, by test/large.stet, which checks their answers on a million items. test/large_cut.stet cuts a million items and test/large_vote.stet combines a million places, and each fails if a call takes over 30 seconds.

@@ -1,5 +1,11 @@
 // The package's rules, stated as its users would see them: only in terms of what its public methods
 // return. This file is here for its proofs, and users can't import it.
+
+// This covers every module that's imported from here, which is the whole package. Keep it out of
+// the modules that users load, or each of their releases has to prove those guards again, for its
+// own item type, and a page, a package or a library can't.
+must only panic explicitly
+
 import ./places { items_in }
 import ./ranking { Group, Ranking, Side, Spot }
 import ./voting {

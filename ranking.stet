@@ -5,8 +5,6 @@
 
 pub module
 
-must only panic explicitly
-
 import ./order { Order, Slot }
 import ./places { are_places_of, items_in, renumber }
 

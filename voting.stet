@@ -5,8 +5,6 @@
 
 pub module
 
-must only panic explicitly
-
 import ./order { groups_join_without_repeats }
 import ./places { Fractional }
 import ./ranking { Ranking, are_groups }
