@@ -1,5 +1,5 @@
 #!/bin/sh
-# A command can be released with a claim that combining its ballots never panics.
+# A command that promises not to panic can be released.
 . test/shipping/helpers.sh
 
 new_caller judging tool empty
@@ -20,3 +20,15 @@ fn main() {
 END
 stet release
 expect_output 2 out/main
+
+# A command can also say it of the whole program, whichever calls it makes.
+add_every_call src
+cat > src/main.stet <<'END'
+must not panic
+
+import ./every_call { make_every_call }
+
+fn main() { Console.print("{make_every_call("A", "B", "C")}") }
+END
+stet release
+expect_output true out/main
