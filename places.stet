@@ -1,5 +1,7 @@
 // Works out place numbers from the sizes of a ranking's groups.
 
+import ./order { Order }
+
 // The mean of consecutive whole numbers is a whole or a half, so one decimal holds it exactly.
 pub type Fractional = Decimal(1)
 
@@ -10,33 +12,34 @@ pub data Place {
   fractional: Fractional,  // 1, 2.5, 2.5, 4: the mean of the positions that the group covers.
 }
 
-// Brings `places` up to date with `groups`, where the first `unchanged` groups are as they were.
-pub fn renumber<T>(edit places: List<Place>, groups: [List<T>], unchanged: Int) {
-  require 0 <= unchanged <= places.size, unchanged <= groups.size
+// Brings `places` up to date with `order`, where the first `unchanged` groups are as they were.
+//
+// It counts up from the bottom, so that Order's claims alone show that each position fits. A user's
+// own `claim never panics` can't be proved if that depends on what this function's callers know.
+pub fn renumber<T: Key + Copy + Owned>(edit places: List<Place>, order: Order<T>, unchanged: Int) {
+  require 0 <= unchanged <= places.size, unchanged <= order.groups.size
 
   // This is a condition on the claim, since a `proved require` would have to be proved again by
   // every program that imports the package.
-  spec starts_right = every at in 0..unchanged { is_place_of((old places)[at], groups, at) }
+  spec starts_right = every at in 0..unchanged { is_place_of((old places)[at], order.groups, at) }
 
-  claim if starts_right { are_places_of(places, groups) }
+  claim if starts_right { are_places_of(places, order.groups) }
 
-  places.truncate(unchanged)
-  var first: Size = 1
-  if unchanged > 0 {
-    first = position_after(places[unchanged - 1].competition, groups[unchanged - 1].size)
-  }
+  groups = order.groups
+  places.truncate(groups.size)
+  places.grow_to(groups.size, Place { competition: 0, dense: 0, fractional: 0 })
 
-  for at in unchanged..groups.size {
-    invariant if starts_right { first == items_in(groups[..at]) + 1 }
+  var first: Size = order.positions.size + 1
+  for at in reverse unchanged..groups.size {
+    invariant first == items_in(groups[..at]) + 1
+    invariant places.size == groups.size
+      and identical(places[..unchanged], (old places)[..unchanged])
+    invariant every done in at..groups.size { is_place_of(places[done], groups, done) }
 
     size = groups[at].size
-    places.push(Place { competition: first, dense: at + 1, fractional: mean_position(first, size) })
-    first = position_after(first, size)
+    first -= size
+    places[at] = Place { competition: first, dense: at + 1, fractional: mean_position(first, size) }
   }
-}
-
-fn position_after(first: Size, size: Size) -> Size {
-  Size.of(first + size) else panic("a ranking's items fit in memory")
 }
 
 // The mean of `size` consecutive positions. A Fractional's units are tenths.

@@ -1,6 +1,17 @@
+import ./order { Slot }
+
+fn order_of(groups: [List<Int>]) -> Order<Int> {
+  var result = Order<Int>.new()
+  for at, items in groups {
+    for index, item in items { result.put(item, Slot { at, is_tie: index > 0 }) }
+  }
+
+  result
+}
+
 fn numbered(groups: [List<Int>]) -> List<Place> {
   var places = List<Place>()
-  renumber(edit places, groups, 0)
+  renumber(edit places, order_of(groups), 0)
   places
 }
 
@@ -14,7 +25,7 @@ test "each style numbers a tie in its own way" {
 test "renumbering only the groups that changed gives the same places as starting over" {
   var places = numbered([[1], [2, 3], [4], [5]])
   groups: List<List<Int>> = [[1], [2, 3], [4, 5]]
-  renumber(edit places, groups, each(0..=2))
+  renumber(edit places, order_of(groups), each(0..=2))
   expect places == numbered(groups)
 }
 

@@ -112,7 +112,7 @@ pub fn Ranking.from_lists(lists: [List<T>]) -> Ranking<T> fails InvalidGroups {
   }
 
   var numbered = List<Place>()
-  renumber(edit numbered, order.groups, 0)
+  renumber(edit numbered, order, 0)
   Ranking { order, places: numbered }
 }
 
@@ -187,7 +187,7 @@ pub fn Ranking.insert(edit self, take item: T, spot: Spot<T>) fails Refusal {
   if @has(item) { fail :already_ranked }
   slot = @slot_for(spot) else fail :anchor_not_ranked
   @order.put(item, slot)
-  renumber(edit @places, @order.groups, slot.at)
+  renumber(edit @places, @order, slot.at)
 }
 
 // Moves one item. Any that it was tied with stay where they are.
@@ -208,7 +208,7 @@ pub fn Ranking.move(edit self, item: T, spot: Spot<T>) fails Refusal {
   origin = @order.positions.get(item) else fail :not_ranked
   slot = @slot_for(spot) else fail :anchor_not_ranked
   @order.move(item, slot)
-  renumber(edit @places, @order.groups, min(origin, slot.at))
+  renumber(edit @places, @order, min(origin, slot.at))
 }
 
 // Moves `item` into the group of `anchor`. To tie a new item, insert it `:tied_with(anchor)`.
@@ -265,7 +265,7 @@ pub fn Ranking.remove(edit self, item: T) fails Refusal {
 
   at = @order.positions.get(item) else fail :not_ranked
   @order.remove(item)
-  renumber(edit @places, @order.groups, at)
+  renumber(edit @places, @order, at)
 }
 
 // Keeps the best `count` items, and returns the rest as a ranking of their own, the reserves. If
@@ -324,7 +324,7 @@ pub fn Ranking.cut(edit self, count: Int) -> Ranking<T> fails CannotCut<T> {
   @places.truncate(kept)
 
   var numbered = List<Place>()
-  renumber(edit numbered, order.groups, 0)
+  renumber(edit numbered, order, 0)
   Ranking { order, places: numbered }
 }
 
