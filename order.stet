@@ -1,6 +1,6 @@
 // A sequence of tied groups, with an index that finds any item's group in constant time.
 
-part proofs/order
+part lemmas/order
 
 pub type Order<T: Key + Copy + Owned> {
   pub readonly groups: List<List<T>>,

@@ -1,5 +1,8 @@
 // The package's rules, stated as its users would see them: only in terms of what its public methods
 // return. This file is here for its proofs, and users can't import it.
+//
+// allow(not-assumed): no program can import these rules, so none needs to assume them. Some are
+// only about arguments that code could pass, which `stet publish` would otherwise warn of.
 
 // This covers every module that's imported from here, which is the whole package. Keep it out of
 // the modules that users load, or each of their releases has to prove those guards again, for its

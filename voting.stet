@@ -11,7 +11,7 @@ import ./ranking { Ranking, are_groups }
 import ./standings { Score, Standing, lists_ties_as_in, ranked, scores_split_by_chair }
 import ./tally { Mark, Tally, Voter, left_out_place, max_weight, support_for, total_for }
 
-part proofs/voting
+part lemmas/voting
 
 // A ballot counts as many times as its weight.
 pub data Ballot<T: Key + Copy + Owned> { ranking: Ranking<T>, weight: Int = 1 }

@@ -1,4 +1,5 @@
-// The lemmas behind voting.stet's claims.
+// The lemmas behind voting.stet's claims. Keep them out of proofs/, which Stet holds back from a
+// program that trusts the package, though that program may need them.
 part of voting
 
 pub proof fn lists_each_item_once<T: Key + Copy + Owned>(ranking: Ranking<T>) {

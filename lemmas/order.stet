@@ -1,4 +1,5 @@
-// The lemmas behind order.stet's claims.
+// The lemmas behind order.stet's claims. Keep them out of proofs/, which Stet holds back from a
+// program that trusts the package, though that program may need them.
 part of order
 
 import ../ranking { are_groups }
