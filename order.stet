@@ -111,6 +111,9 @@ pub fn Order.split_off(edit self, start: Int) -> Order<T> {
 fn shift<T: Key>(edit positions: Map<T, Int>, start: Int, step: Int) {
   require step is -1 | 1
 
+  // With this, a user's `claim never panics` can rule out an overflow from this function alone.
+  proved require every _, at in positions { 0 <= at < 1 << 56 }
+
   claim positions.size == old positions.size
   claim every item: T { positions.has(item) == (old positions).has(item) }
   claim every item, at in old positions {
@@ -118,9 +121,7 @@ fn shift<T: Key>(edit positions: Map<T, Int>, start: Int, step: Int) {
   }
 
   for _, edit at in positions {
-    if at >= start {
-      at = at.checked_add(step) else panic("a position is within a list")
-    }
+    if at >= start { at += step }
   }
 }
 
