@@ -22,7 +22,6 @@ None.
 16. A command, a web page, a package or a library that uses this package as README.md says can be shipped, without trusting or editing it.
 
 ## Other rules
-- Items are told apart by `==`, so two spellings of a name are two items.
 - If both the item to move and its anchor are missing, the refusal is `:not_ranked`.
 - If the item to insert is already ranked and its anchor is missing, the refusal is `:already_ranked`.
 - Tying two items that are already tied changes nothing, not even their order within the tie.

@@ -111,6 +111,27 @@ The message names the missing item, so a `CannotCombine` can only be printed if 
 
 The time depends on how many items the ballots name, and not on how many they leave out. Ten thousand ballots of 100 items, or ten of 100,000, take up to about a second.
 
+### Put names in one form first
+Items are the same only if they're equal, and nothing warns of two that look alike. Say that two judges both rank "Café, Lemon", but one's é is a single character and the other's is an e and a combining accent. Those are two items, each left out by one judge, so under `:last` Lemon wins by majority. The package can't know which names mean the same, so put them in one form before you rank them:
+
+```stet
+import local/ranking { Ranking }
+import local/ranking/voting { Ballot, combine }
+import unicode
+
+fn ballot_of(names: [Text]) -> Ballot<Text> {
+  Ballot { ranking: Ranking<Text>.from_lists(names.map(name => [unicode.nfc(name)])) }
+}
+
+fn main() {
+  ballots = [ballot_of(["Caf\u{e9}", "Lemon"]), ballot_of(["Cafe\u{301}", "Lemon"])]
+  outcome = combine(ballots, :by_majority, :last)
+  Console.print("{outcome.ranking.to_lists()}")  // [["Café"], ["Lemon"]]
+}
+```
+
+Do the same to any name that you look up. To ignore case and spaces at either end too, use `unicode.name_key` in place of `unicode.nfc`. It returns lower case, so keep the names as they were typed, for showing.
+
 ## What's proved
 - No group is empty, and each ranked item is in exactly one group, once.
 - Tied items have the same place. After any change, each place is what you'd get by counting from the top, and the three styles agree on who is ahead.

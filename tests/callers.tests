@@ -2,6 +2,7 @@
 import ranking { Place, Ranking }
 import sim
 import tasks
+import unicode
 import ranking/voting { Ballot, combine }
 
 test "a negative count panics" {
@@ -83,6 +84,23 @@ test "equal records are one item, however they were made" {
 test "two spellings of a name are two items" {
   cakes = Ranking<Text>.from_lists([["Lemon", "lemon"], ["Lemon ", ""]])
   expect cakes.size() == 4 and not cakes.has("LEMON")
+}
+
+// README.md shows this function.
+fn ballot_of(names: [Text]) -> Ballot<Text> {
+  Ballot { ranking: Ranking<Text>.from_lists(names.map(name => [unicode.nfc(name)])) }
+}
+
+test "two spellings of a name split its votes, unless they're first put in one form" {
+  judges: List<List<Text>> = [["Caf\u{e9}", "Lemon"], ["Cafe\u{301}", "Lemon"]]
+  as_typed =
+    judges.map(names => Ballot { ranking: Ranking<Text>.from_lists(names.map(name => [name])) })
+
+  expect combine(as_typed, :by_majority, :last).ranking.to_lists()
+    == [["Lemon"], ["Caf\u{e9}", "Cafe\u{301}"]]
+
+  in_one_form = judges.map(names => ballot_of(names))
+  expect combine(in_one_form, :by_majority, :last).ranking.to_lists() == [["Caf\u{e9}"], ["Lemon"]]
 }
 
 test "combining leaves the ballots unchanged, and later changes to them don't alter the outcome" {
