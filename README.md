@@ -132,6 +132,11 @@ fn main() {
 
 Do the same to any name that you look up. To ignore case and spaces at either end too, use `unicode.name_key` in place of `unicode.nfc`. It returns lower case, so keep the names as they were typed, for showing.
 
+## Promising not to panic
+Your own function can say `claim never panics`, whichever of these calls it makes, so long as it gives `top` no negative count. Your release then proves the claims of this package that yours relies on, for your item type, which can take a minute the first time. A release with no such claim proves none of them.
+- `must not panic` at the top of a file works in a command. In a page, a package or a library, Stet can't prove it of these calls, so put `claim never panics` on your functions instead. `must only panic explicitly` only covers your own code, so this package doesn't get in its way.
+- If your item type is recursive, comparing two very deep items could run out of stack, so write `claim never panics except ["deep values"]`.
+
 ## What's proved
 - No group is empty, and each ranked item is in exactly one group, once.
 - Tied items have the same place. After any change, each place is what you'd get by counting from the top, and the three styles agree on who is ahead.
@@ -168,7 +173,9 @@ The rules about what you can read back are in proved.stet, and those about chang
 - After a cut, changing the shortlist or the reserves doesn't affect the other.
 - Combining leaves the ballots unchanged, and later changes to them or to the result don't alter the figures.
 - Each failure has its message.
-- Your work can be shipped. The scripts test/ship_*.sh add the package to new projects, and release or publish a command, a page, a package and libraries for six languages that make every call. They release the command with eleven types of item.
+- Your work can be shipped. The scripts test/ship_*.sh add the package to new projects, and release or publish a command, a page, a package and libraries for six languages that make every call. They release the command with eleven types of item, and the programs on this page.
+- You can promise not to panic. test/ship_never_panics.sh tries that in a command, and slow/ship_claims.sh in each kind of caller, and on five types of item.
+- The package publishes with no error or warning, and programs can be released from what it wrote, whether or not they trust it. That's slow/publish.sh. The scripts in slow/ take minutes, so `stet test --scripts` leaves them out. Run them from this folder before you publish.
 - Appending and looking up take constant time, on average. test/constant_time.stet, which test/large.stet runs, fails if either is over ten times as slow among 50,000 items as among 200.
 
 The times of the other calls are only measured, by test/large.stet, which checks their answers on a million items. test/large_cut.stet cuts a million items and test/large_vote.stet combines a million places, and each fails if a call takes over 30 seconds.

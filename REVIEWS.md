@@ -1,4 +1,5 @@
 # Reviews
+The bugs below have since been fixed, and the scripts test/ship_*.sh and slow/ try their callers.
 
 ## 2027-01-09, of commit c975cd3
 I found one bug, which stops some callers from shipping. I found no wrong answer, lost item or unexpected panic.
