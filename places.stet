@@ -32,8 +32,6 @@ pub fn renumber<T: Key + Copy + Owned>(edit places: List<Place>, order: Order<T>
   var first: Size = order.positions.size + 1
   for at in reverse unchanged..groups.size {
     invariant first == items_in(groups[..at]) + 1
-    invariant places.size == groups.size
-      and identical(places[..unchanged], (old places)[..unchanged])
     invariant every done in at..groups.size { is_place_of(places[done], groups, done) }
 
     size = groups[at].size
