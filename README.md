@@ -133,7 +133,7 @@ fn main() {
 Do the same to any name that you look up. To ignore case and spaces at either end too, use `unicode.name_key` in place of `unicode.nfc`. It returns lower case, so keep the names as they were typed, for showing.
 
 ## Promising not to panic
-Your own function can say `claim never panics`, whichever of these calls it makes, so long as it gives `top` no negative count. Your release then proves the claims of this package that yours relies on, for your item type, which can take a minute the first time. A release with no such claim proves none of them.
+Your own function can say `claim never panics`, whichever of these calls it makes, so long as it gives `top` no negative count. Your release then proves the claims of this package that yours relies on, for your item type, which can take a minute the first time. A release that relies on none of them has nothing to prove.
 - `must not panic` at the top of a file works in a command. In a page, a package or a library, Stet can't prove it of these calls, so put `claim never panics` on your functions instead. `must only panic explicitly` only covers your own code, so this package doesn't get in its way.
 - If your item type is recursive, comparing two very deep items could run out of stack, so write `claim never panics except ["deep values"]`.
 
