@@ -1,11 +1,7 @@
-// Builds a ballot from text such as "A, B=C, D", in which B and C are tied.
-fn ballot(layout: Str, weight: Int = 1) -> Ballot<Text> {
-  lists = layout.words().map(group => group.trim_suffix(",").split('=').map(name => Text(name)))
-  Ballot { ranking: Ranking<Text>.from_lists(lists), weight }
-}
+import ./layouts { layout_of, ranking_of }
 
-fn layout_of(outcome: Outcome<Text>) -> Text {
-  outcome.ranking.to_lists().map(items => items.join("=")).join(", ")
+fn ballot(layout: Str, weight: Int = 1) -> Ballot<Text> {
+  Ballot { ranking: ranking_of(layout), weight }
 }
 
 fn figures_of(outcome: Outcome<Text>, items: Str) -> List<Figures> {
@@ -27,7 +23,7 @@ fn decided_by_chair(outcome: Outcome<Text>, items: Str) -> Text {
 test "three ballots are combined by their fractional places" {
   ballots = [ballot("A, B=C, D"), ballot("B, A, C, D"), ballot("A=C, B, D")]
   outcome = combine(ballots, each(Method.all), :complete)
-  expect layout_of(outcome) == "A, B, C, D"
+  expect layout_of(outcome.ranking) == "A, B, C, D"
   expect totals(outcome, "A B C D") == [4.5, 6.5, 7.0, 12.0]
   expect majority_places(outcome, "A B C D") == [1.5, 2.5, 2.5, 4.0]
   expect decided_by_chair(outcome, "A B C D") == ""
@@ -38,7 +34,8 @@ test "by majority, a hostile minority can't sink the winner" {
   ballots = [ballot("A, B, C, D, E", 3), ballot("B, C, D, E, A", 2)]
   method = each(Method.all)
   outcome = combine(ballots, method, :complete)
-  expect layout_of(outcome) == if method is :by_total { "B, A=C, D, E" } else { "A, B, C, D, E" }
+  expect layout_of(outcome.ranking)
+    == if method is :by_total { "B, A=C, D, E" } else { "A, B, C, D, E" }
   expect totals(outcome, "A B C D E") == [13.0, 8.0, 13.0, 18.0, 23.0]
   expect majority_places(outcome, "A B C D E") == [1.0, 2.0, 3.0, 4.0, 5.0]
 }
@@ -48,7 +45,7 @@ test "a combined result can be cut, which leaves its figures alone" {
   var outcome = combine(ballots, :by_total, :complete)
   expect outcome.ranking.cut(2) fails :splits_tie(tie, 1) and tie.items == ["A", "C"]
   reserves = outcome.ranking.cut(4)
-  expect layout_of(outcome) == "B, A=C, D" and reserves.to_lists() == [["E"]]
+  expect layout_of(outcome.ranking) == "B, A=C, D" and reserves.to_lists() == [["E"]]
   expect totals(outcome, "B E") == [8.0, 23.0]
 }
 
@@ -56,14 +53,14 @@ test "exactly half of the weight is no majority" {
   ballots = [ballot("A, B, C"), ballot("C, B, A")]
   method = each(Method.all)
   outcome = combine(ballots, method, :complete)
-  expect layout_of(outcome) == if method is :by_total { "A=B=C" } else { "B, A=C" }
+  expect layout_of(outcome.ranking) == if method is :by_total { "A=B=C" } else { "B, A=C" }
   expect majority_places(outcome, "A B C") == [3.0, 2.0, 3.0]
 }
 
 test "the result can be cut off and changed, and the figures stay as they were counted" {
   var outcome =
     combine([ballot("A, B, C, D, E", 3), ballot("B, C, D, E, A", 2)], :by_total, :complete)
-  expect layout_of(outcome) == "B, A=C, D, E"
+  expect layout_of(outcome.ranking) == "B, A=C, D, E"
   expect totals(outcome, "A B C D E") == [13.0, 8.0, 13.0, 18.0, 23.0]
 
   top = outcome.ranking.top(2)
@@ -72,54 +69,54 @@ test "the result can be cut off and changed, and the figures stay as they were c
 
   outcome.ranking.break_tie("C", :ahead)
   outcome.ranking.remove("B")
-  expect layout_of(outcome) == "C, A, D, E"
+  expect layout_of(outcome.ranking) == "C, A, D, E"
   expect totals(outcome, "A B C") == [13.0, 8.0, 13.0]
 }
 
 test "a tie lists its items in the order in which they were first met" {
   outcome = combine([ballot("C, A=B, D"), ballot("B=A, C, D")], :by_total, :complete)
-  expect layout_of(outcome) == "C=A=B, D"
+  expect layout_of(outcome.ranking) == "C=A=B, D"
   expect totals(outcome, "A B C") == [4.0, 4.0, 4.0]
 }
 
 test "equal items go in the chair's order, and stay tied where it ties them" {
   chair = each(0, 1)
   outcome = combine([ballot("C, A=B, D"), ballot("B=A, C, D")], :by_total, :complete, chair)
-  expect layout_of(outcome) == if chair == 0 { "C, A=B, D" } else { "A=B, C, D" }
+  expect layout_of(outcome.ranking) == if chair == 0 { "C, A=B, D" } else { "A=B, C, D" }
   expect totals(outcome, "A B C") == [4.0, 4.0, 4.0]
   expect decided_by_chair(outcome, "A B C D") == "A B C"
 }
 
 test "the chair only decides between items that the method finds equal" {
   outcome = combine([ballot("A, B, C"), ballot("C, B, A")], :by_majority, :complete, chair: 1)
-  expect layout_of(outcome) == "B, C, A"
+  expect layout_of(outcome.ranking) == "B, C, A"
   expect decided_by_chair(outcome, "A B C") == "A C"
 }
 
 test "the chair has decided an item even if its place number stays the same" {
   outcome = combine([ballot("A, B, C"), ballot("C, B, A")], :by_total, :complete, chair: 1)
-  expect layout_of(outcome) == "C, B, A"
+  expect layout_of(outcome.ranking) == "C, B, A"
   expect decided_by_chair(outcome, "A B C") == "A B C"
 }
 
 test "the items that the chair leaves out are tied behind those that it names" {
   ballots = [ballot("A"), ballot("B"), ballot("C"), ballot("")]
   named = combine(ballots, each(Method.all), :last, chair: 2)
-  expect layout_of(named) == "C, A=B" and decided_by_chair(named, "A B C") == "A B C"
+  expect layout_of(named.ranking) == "C, A=B" and decided_by_chair(named, "A B C") == "A B C"
   blank = combine(ballots, each(Method.all), :last, chair: 3)
-  expect layout_of(blank) == "A=B=C" and decided_by_chair(blank, "A B C") == ""
+  expect layout_of(blank.ranking) == "A=B=C" and decided_by_chair(blank, "A B C") == ""
 }
 
 test "totals are exact when the weights add up to the limit" {
   outcome = combine([ballot("A, B=C", 999_999_999), ballot("C, B, A")], each(Method.all), :complete)
-  expect layout_of(outcome) == "A, C, B"
+  expect layout_of(outcome.ranking) == "A, C, B"
   expect totals(outcome, "A B C") == [1_000_000_002.0, 2_499_999_999.5, 2_499_999_998.5]
 }
 
 test "under the rule 'last', what a ballot leaves out is one tie behind all that it names" {
   method = each(Method.all)
   outcome = combine([ballot("A, B"), ballot("C"), ballot(""), ballot("D, A")], method, :last)
-  expect layout_of(outcome) == if method is :by_total { "A, D, C, B" } else { "A, D, B, C" }
+  expect layout_of(outcome.ranking) == if method is :by_total { "A, D, C, B" } else { "A, D, B, C" }
   expect totals(outcome, "A B C D") == [8.5, 11.0, 10.5, 10.0]
   expect majority_places(outcome, "A B C D") == [2.5, 3.0, 3.5, 3.0]
 }
