@@ -132,7 +132,7 @@ test "if the item and its anchor are both missing, the refusal is about the item
 }
 
 // Returns those inside, those that straddle the cutoff, and the number of places left.
-fn cut(layout: Str, count: Int) -> (Text, Text?, Int) {
+fn top_of(layout: Str, count: Int) -> (Text, Text?, Int) {
   top = ranking_of(layout).top(count)
   (
     layout_of_groups(top.inside),
@@ -141,16 +141,16 @@ fn cut(layout: Str, count: Int) -> (Text, Text?, Int) {
   )
 }
 
-expect cut("A, B=C=D, E", 0) == ("", none, 0)
-expect cut("A, B=C=D, E", 1) == ("A", none, 0)
-expect cut("A, B=C=D, E", 2) == ("A", "B=C=D", 1)
-expect cut("A, B=C=D, E", 3) == ("A", "B=C=D", 2)
-expect cut("A, B=C=D, E", 4) == ("A, B=C=D", none, 0)
-expect cut("A, B=C=D, E", 10) == ("A, B=C=D, E", none, 5)
-expect cut("A=B", 0) == ("", none, 0)
-expect cut("A=B", 1) == ("", "A=B", 1)
-expect cut("", 10) == ("", none, 10)
-expect cut("A", Int.max_value()) == ("A", none, Int.max_value() - 1)
+expect top_of("A, B=C=D, E", 0) == ("", none, 0)
+expect top_of("A, B=C=D, E", 1) == ("A", none, 0)
+expect top_of("A, B=C=D, E", 2) == ("A", "B=C=D", 1)
+expect top_of("A, B=C=D, E", 3) == ("A", "B=C=D", 2)
+expect top_of("A, B=C=D, E", 4) == ("A, B=C=D", none, 0)
+expect top_of("A, B=C=D, E", 10) == ("A, B=C=D, E", none, 5)
+expect top_of("A=B", 0) == ("", none, 0)
+expect top_of("A=B", 1) == ("", "A=B", 1)
+expect top_of("", 10) == ("", none, 10)
+expect top_of("A", Int.max_value()) == ("A", none, Int.max_value() - 1)
 
 // Returns the shortlist and the reserves.
 fn after_cut(layout: Str, count: Int) -> (Text, Text) {
@@ -188,20 +188,24 @@ test "a cut to a negative count is refused, and changes nothing" {
 }
 
 test "a cut within a tie is refused with that tie, and changes nothing" {
-  var ranking = ranking_of("A, D=B=C, E")
-  (count, places_left) = each((2, 1), (3, 2))
-  place = Place { competition: 2, dense: 2, fractional: 3.0 }
-  tie = Group<Text> { place, items: ["D", "B", "C"] }
+  pair = Group<Text> {
+    place: Place { competition: 2, dense: 2, fractional: 2.5 },
+    items: ["B", "C"],
+  }
+
+  trio = Group<Text> {
+    place: Place { competition: 2, dense: 2, fractional: 3.0 },
+    items: ["D", "B", "C"],
+  }
+
+  (layout, count, tie, places_left) =
+    each(("A, B=C, D", 2, pair, 1), ("A, D=B=C, E", 2, trio, 1), ("A, D=B=C, E", 3, trio, 2))
+
+  var ranking = ranking_of(layout)
   expect ranking.cut(count) fails :splits_tie(reported, left)
     and reported == tie
     and left == places_left
-  expect ranking.groups() == ranking_of("A, D=B=C, E").groups()
-}
-
-test "a cut between two tied items is refused, with the tie and one place left" {
-  var ranking = ranking_of("A, B=C, D")
-  expect ranking.cut(2) fails :splits_tie(tie, 1) and tie.items == ["B", "C"]
-  expect ranking.groups() == ranking_of("A, B=C, D").groups()
+  expect ranking.groups() == ranking_of(layout).groups()
 }
 
 test "a refused cut goes through once the tie is settled" {

@@ -57,7 +57,7 @@ test "exactly half of the weight is no majority" {
   expect majority_places(outcome, "A B C") == [3.0, 2.0, 3.0]
 }
 
-test "the result can be cut off and changed, and the figures stay as they were counted" {
+test "the result can be asked for its top and changed, and the figures stay as they were counted" {
   var outcome =
     combine([ballot("A, B, C, D, E", 3), ballot("B, C, D, E, A", 2)], :by_total, :complete)
   expect layout_of(outcome.ranking) == "B, A=C, D, E"
