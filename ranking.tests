@@ -48,6 +48,12 @@ test "a refused insert changes nothing" {
   expect ranking.groups() == ranking_of("A, B=C").groups()
 }
 
+test "if the item is already ranked and its anchor is missing, the refusal is about the item" {
+  var ranking = ranking_of("A, B=C, D")
+  expect ranking.insert("A", :after("X")) fails :already_ranked
+  expect ranking.groups() == ranking_of("A, B=C, D").groups()
+}
+
 test "removing an item from a tie leaves the others tied" {
   var ranking = ranking_of("A, B=C=D, E")
   ranking.remove("B")
@@ -72,6 +78,14 @@ test "an item can be removed once, and then ranked again" {
   expect layout_of(ranking) == "A"
 }
 
+test "an item that's removed from a tie and put back is listed last" {
+  var ranking = ranking_of("A, B=C=D, E")
+  ranking.remove("B")
+  ranking.insert("B", :tied_with("D"))
+  expect layout_of(ranking) == "A, C=D=B, E"
+  expect ranking.place("B") == Place { competition: 2, dense: 2, fractional: 3.0 }
+}
+
 fn after_move(layout: Str, item: Str, spot: Spot<Text>) -> Text {
   var ranking = ranking_of(layout)
   ranking.move(item, spot)
@@ -85,6 +99,14 @@ expect after_move("A, B=C, D", "C", :after("D")) == "A, B, D, C"
 expect after_move("A, B=C, D", "B", :before("C")) == "A, B, C, D"
 expect after_move("A, B=C, D", "A", each(:before("A"), :after("A"), :before("B"))) == "A, B=C, D"
 expect after_move("A", "A", each(:first, :last, :tied_with("A"))) == "A"
+
+test "moving a tied item before or after itself takes it out of the tie" {
+  var ranking = ranking_of("A, B=C=D, E")
+  ranking.move("C", :before("C"))
+  expect layout_of(ranking) == "A, C, B=D, E"
+  ranking.move("B", :after("B"))
+  expect layout_of(ranking) == "A, C, D, B, E"
+}
 
 test "tying an item moves it alone into the other's group" {
   var ranking = ranking_of("A, B=C, D")
@@ -174,6 +196,14 @@ test "a cut keeps the ties on each side of it, in their listed order" {
   expect ranking.place("B") == Place { competition: 2, dense: 2, fractional: 2.5 }
   expect reserves.place("E") == Place { competition: 1, dense: 1, fractional: 1.5 }
   expect reserves.place("G") == Place { competition: 3, dense: 2, fractional: 3.0 }
+}
+
+test "a second cut has reserves of its own, and leaves the first ones alone" {
+  var ranking = ranking_of("A, B, C, D, E")
+  first = ranking.cut(4)
+  second = ranking.cut(2)
+  expect layout_of(ranking) == "A, B" and layout_of(first) == "E" and layout_of(second) == "C, D"
+  expect second.place("C") == Place { competition: 1, dense: 1, fractional: 1.0 }
 }
 
 expect after_cut("A=B, C", 0) == ("", "A=B, C")

@@ -99,6 +99,16 @@ test "the chair has decided an item even if its place number stays the same" {
   expect decided_by_chair(outcome, "A B C") == "A B C"
 }
 
+test "an item that the chair put behind keeps its figures when it's cut" {
+  var outcome = combine([ballot("A, B, C"), ballot("B, A, C")], :by_total, :complete, chair: 1)
+  expect layout_of(outcome.ranking) == "B, A, C"
+  _ = outcome.ranking.cut(1)
+  expect layout_of(outcome.ranking) == "B"
+  expect outcome.figures("A")
+    == Figures { total: 3.0, majority_place: 2.0, is_decided_by_chair: true }
+  expect decided_by_chair(outcome, "A B C") == "A B"
+}
+
 test "the items that the chair leaves out are tied behind those that it names" {
   ballots = [ballot("A"), ballot("B"), ballot("C"), ballot("")]
   named = combine(ballots, each(Method.all), :last, chair: 2)
@@ -119,6 +129,22 @@ test "under the rule 'last', what a ballot leaves out is one tie behind all that
   expect layout_of(outcome.ranking) == if method is :by_total { "A, D, C, B" } else { "A, D, B, C" }
   expect totals(outcome, "A B C D") == [8.5, 11.0, 10.5, 10.0]
   expect majority_places(outcome, "A B C D") == [2.5, 3.0, 3.5, 3.0]
+}
+
+test "weights, ties and left-out items count together" {
+  outcome = combine([ballot("A=B, C"), ballot("C, B, A", 2), ballot("B", 3)], :by_majority, :last)
+  expect layout_of(outcome.ranking) == "B, C, A"
+  expect totals(outcome, "A B C") == [15.0, 8.5, 12.5]
+  expect majority_places(outcome, "A B C") == [2.5, 1.5, 2.5]
+}
+
+test "a blank chair is refused as incomplete, or else counts and decides nothing" {
+  ballots = [ballot(""), ballot("A")]
+  expect combine(ballots, :by_total, :complete, chair: 0) fails :incomplete_ballot(0, "A")
+  outcome = combine(ballots, :by_total, :last, chair: 0)
+  expect layout_of(outcome.ranking) == "A"
+  expect outcome.figures("A")
+    == Figures { total: 2.0, majority_place: 1.0, is_decided_by_chair: false }
 }
 
 test "no ballots, or only blank ones, give an empty ranking" {
