@@ -3,6 +3,7 @@
 // It makes the same number of calls on many short rankings and on one long one, so the machine's
 // speed doesn't matter.
 import ranking { Ranking }
+import ./checks { TooSlow, WrongAnswer }
 
 const short_size = 200
 const long_size = 50_000
@@ -12,8 +13,6 @@ const tries = 7
 // leaves room for the cache misses that a long one has anyway.
 const max_slowdown = 10
 
-data WrongAnswer { item: Int }
-data TooSlow { calls: Text }
 data Times { append: Duration, look_up: Duration }
 
 // Ranks `long_size` items in all, in rankings of `size` and ties of `width`.
@@ -32,7 +31,7 @@ fn measure(size: Int, width: Int) -> Times {
         and items.has(item)
         and items.place(item) is some(place)
         and place.dense == item / width + 1
-      if not is_right { fail WrongAnswer { item } }
+      if not is_right { fail WrongAnswer { about: "item {item}" } }
     }
 
     times.look_up += Clock.monotonic() - built
@@ -56,10 +55,10 @@ fn quickest(size: Int, width: Int) -> Times {
 
 fn compare(calls: Str, short: Duration, long: Duration) {
   Console.print("{calls}: {short} on short rankings, {long} on a long one")
-  if long > short * max_slowdown { fail TooSlow { calls } }
+  if long > short * max_slowdown { fail TooSlow { about: calls, took: long } }
 }
 
-pub fn verify() {
+pub fn compare_short_with_long() {
   for width in [1, 4, long_size] {
     short = quickest(short_size, width)
     long = quickest(long_size, width)

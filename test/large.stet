@@ -1,15 +1,10 @@
 // Runs each kind of call on a ranking of a million items, checks the answers and prints the times.
 import ranking { Fractional, Place, Ranking }
+import ./checks { WrongAnswer, verify }
 import ./constant_time
 
 const size = 1_000_000
 const rounds = 20
-
-data WrongAnswer { about: Text }
-
-fn verify(holds: Bool, about: Str) {
-  if not holds { fail WrongAnswer { about } }
-}
 
 fn timed<E>(label: Str, work: fn() fails E) fails E {
   start = Clock.monotonic()
@@ -65,6 +60,6 @@ fn exercise(width: Int) {
 
 fn main() {
   // This goes first, since slow appends would take very long to reach a million items.
-  constant_time.verify()
+  constant_time.compare_short_with_long()
   for width in [1, 4, size] { exercise(width) }
 }

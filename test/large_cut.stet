@@ -1,18 +1,12 @@
 // Cuts a million items down to several counts, checks the answers and prints the times.
 import ranking { Ranking }
+import ./checks { report_time, verify }
 
 const size = 1_000_000
 
 // Each cut takes under a second. Removing the items one at a time from a long tie would take
 // minutes.
 const time_limit = 30s
-
-data WrongAnswer { about: Text }
-data TooSlow { took: Duration }
-
-fn verify(holds: Bool, about: Str) {
-  if not holds { fail WrongAnswer { about } }
-}
 
 // The lists are all as long as one another.
 fn verify_holds(part: Ranking<Text>, lists: [List<Text>]) {
@@ -33,8 +27,7 @@ fn exercise(width: Int, counts: [Int]) {
     start = Clock.monotonic()
     reserves = shortlist.cut(count)
     took = Clock.monotonic() - start
-    Console.print("{size} items in groups of {width}, cut to {count}: {took}")
-    if took > time_limit { fail TooSlow { took } }
+    report_time("{size} items in groups of {width}, cut to {count}", took, time_limit)
 
     verify_holds(shortlist, lists[..count / width])
     verify_holds(reserves, lists[count / width..])

@@ -2,17 +2,11 @@
 import random
 import ranking { Fractional, Ranking }
 import ranking/voting { Ballot, LeftOut, Method, combine }
+import ./checks { WrongAnswer, report_time, verify }
 
 // Each shape takes about a second at most. Going through every ballot for every item would take
 // minutes where the ballots name different items.
 const time_limit = 30s
-
-data WrongAnswer { about: Text }
-data TooSlow { took: Duration }
-
-fn verify(holds: Bool, about: Str) {
-  if not holds { fail WrongAnswer { about } }
-}
 
 // Each ballot shuffles `size` numbered items, and the next ballot's numbers are `shift` higher.
 // The weights add up to the limit.
@@ -34,8 +28,8 @@ fn exercise(count: Int, size: Int, shift: Int) {
     start = Clock.monotonic()
     outcome = combine(ballots, method, left_out, chair: count - 1)
     took = Clock.monotonic() - start
-    Console.print("{count} ballots of {size} from a field of {field_size}, {method.name}: {took}")
-    if took > time_limit { fail TooSlow { took } }
+    shape = "{count} ballots of {size} from a field of {field_size}"
+    report_time("{shape}, {method.name}", took, time_limit)
 
     var tenths: i128 = 0, previous: (Fractional, Fractional) = (0, 0)
     for items in outcome.ranking.to_lists() {
