@@ -18,29 +18,8 @@ grep -q 'Programs that trust ranking will assume its claims' "$report"
 
 # release_promises: releases a program that makes every call, with each promise not to panic.
 release_promises() {
-  cat > src/main.stet <<'END'
-must not panic
-
-import ./every_call { make_every_call }
-
-fn main() { Console.print("{make_every_call("A", "B", "C")}") }
-END
-  stet release
-  expect_output true out/main
-
-  cat > src/main.stet <<'END'
-import ./every_call { make_every_call }
-
-fn promise(a: Text, b: Text, c: Text) -> Bool {
-  claim never panics
-
-  make_every_call(a, b, c)
-}
-
-fn main() { Console.print("{promise("A", "B", "C")}") }
-END
-  stet release
-  expect_output true out/main
+  echo "$must_not_panic" | release_command true
+  echo "$promising_command" | release_command true
 }
 
 new_project program tool empty

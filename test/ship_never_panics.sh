@@ -3,7 +3,7 @@
 . test/shipping/helpers.sh
 
 new_caller judging tool empty
-cat > src/main.stet <<'END'
+release_command 2 <<'END'
 import local/ranking { Ranking }
 import local/ranking/voting { Ballot, combine }
 
@@ -18,17 +18,7 @@ fn main() {
   Console.print("{field_size([ballot])}")
 }
 END
-stet release
-expect_output 2 out/main
 
 # A command can also say it of the whole program, whichever calls it makes.
 add_every_call src
-cat > src/main.stet <<'END'
-must not panic
-
-import ./every_call { make_every_call }
-
-fn main() { Console.print("{make_every_call("A", "B", "C")}") }
-END
-stet release
-expect_output true out/main
+echo "$must_not_panic" | release_command true

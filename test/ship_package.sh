@@ -28,10 +28,8 @@ stet publish "$scratch/published" 1.0.0
 
 new_project program tool empty
 stet add "$scratch"/published/*.tar local/judging
-cat > src/main.stet <<'END'
+release_command 1 <<'END'
 import local/judging
 
 fn main() { Console.print("{judging.count("Lemon")}") }
 END
-stet release
-expect_output 1 out/main

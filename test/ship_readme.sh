@@ -10,7 +10,5 @@ awk -v folder="$scratch" '
 
 new_caller examples tool empty
 for example in "$scratch"/example*.stet; do
-  cp "$example" src/main.stet
-  stet release
-  expect_output "$(sed -n 's|.*// ||p' "$example")" out/main
+  release_command "$(sed -n 's|.*// ||p' "$example")" < "$example"
 done

@@ -1,10 +1,10 @@
 // Makes each of the package's calls. The shipping scripts copy this into every kind of caller.
+//
+// These functions aren't generic, because a release checks a generic caller differently, and can
+// pass it where it would refuse an ordinary one.
 import ranking { Ranking }
 import ranking/voting { Ballot, combine }
-
-// A script may replace this line. The functions below aren't generic, because a release checks a
-// generic caller differently, and can pass it where it would refuse an ordinary one.
-pub type Item = Text
+import ./items { Item }
 
 // Returns whether the answers are right, given three different items.
 pub fn make_every_call(a: Item, b: Item, c: Item) -> Bool {

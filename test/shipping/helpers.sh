@@ -30,8 +30,23 @@ expect_output() {
   fi
 }
 
-# add_every_call FOLDER [DECLARATION]: copies in every_call.stet, having checked that it leaves out
-# no call. The declaration is that of its Item type.
+# release_command OUTPUT: releases the program on standard input, and checks what it prints.
+release_command() {
+  cat > src/main.stet
+  stet release
+  expect_output "$1" out/main
+}
+
+# release_with DECLARATION ITEMS: releases src/main.stet on another type of item, and checks that it
+# prints true. The declaration is that of Item, and the items have commas between them.
+release_with() {
+  printf 'pub %s\n\npub const items: List<Item> = [%s]\n' "$1" "$2" > src/items.stet
+  stet release
+  expect_output true out/main
+}
+
+# add_every_call FOLDER: copies in every_call.stet and its items, having checked that it leaves out
+# no call.
 add_every_call() {
   source=$package/test/shipping/every_call.stet
   modules=$(grep -l '^pub module' "$package"/*.stet)
@@ -39,7 +54,30 @@ add_every_call() {
     grep -qE "\b$call\(" "$source" || { echo "every_call.stet doesn't call $call" >&2; exit 1; }
   done
 
-  item=${2:-type Item = Text}
-  sed -e 's#^import ranking#import local/ranking#' -e "s#^pub type Item = Text#pub $item#" \
-    "$source" > "$1/every_call.stet"
+  sed 's#^import ranking#import local/ranking#' "$source" > "$1/every_call.stet"
+  cp "$package/test/shipping/items.stet" "$1"
 }
+
+# The rest is the code that more than one script ships. Each piece needs `add_every_call`.
+
+# A command that promises not to panic at all.
+must_not_panic='must not panic
+
+import ./every_call { make_every_call }
+
+fn main() { Console.print("{make_every_call("A", "B", "C")}") }'
+
+# A function that promises not to panic, for the top of any kind of caller.
+promise='import ./every_call { make_every_call }
+import ./items { Item, items }
+
+pub fn promise(a: Item, b: Item, c: Item) -> Bool {
+  claim never panics
+
+  make_every_call(a, b, c)
+}'
+
+# A command that calls that function.
+promising_command=$promise'
+
+fn main() { Console.print("{promise(items[0], items[1], items[2])}") }'
