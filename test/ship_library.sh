@@ -2,6 +2,7 @@
 # A library for another language can be released from a public module that imports this package.
 . test/shipping/helpers.sh
 
+# This one combines and cuts the votes that Python gives it.
 new_caller judging package empty
 cat > judging.stet <<'END'
 pub module
@@ -31,3 +32,16 @@ python3 -m zipfile --extract dist/*.whl installed
 expect_output "B, A=C, D" env PYTHONPATH=installed python3 -c '
 from stet_judging import Vote, shortlist
 print(shortlist([Vote(names=list("ABCDE"), weight=3), Vote(names=list("BCDEA"), weight=2)], 4))'
+
+# This one makes every call, and is released for six languages.
+new_caller all_calls package empty
+add_every_call .
+echo "$public_module" > all_calls.stet
+for language in python c js wasm rust go; do
+  stet release all_calls.stet --lib $language -o "dist/$language"
+done
+
+python3 -m zipfile --extract dist/python/*.whl installed
+expect_output True env PYTHONPATH=installed python3 -c '
+import stet_all_calls
+print(stet_all_calls.is_right())'

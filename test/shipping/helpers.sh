@@ -60,6 +60,23 @@ add_every_call() {
 
 # The rest is the code that more than one script ships. Each piece needs `add_every_call`.
 
+# The module of a package or a library. Like Stet's starter, it asks for its own guards to be
+# proved. One of its functions lets its users choose the item type.
+public_module='pub module
+
+must only panic explicitly
+
+import local/ranking { Ranking }
+import ./every_call { make_every_call, print_every_failure }
+
+export fn is_right() -> Bool { make_every_call("A", "B", "C") and print_every_failure() }
+
+pub fn alone<T: Key + Copy + Owned>(item: T) -> Ranking<T> {
+  var items = Ranking<T>.new()
+  items.insert(item, :last) catch _ { panic("a new ranking has no items") }
+  items
+}'
+
 # A command that promises not to panic at all.
 must_not_panic='must not panic
 

@@ -1,8 +1,10 @@
 #!/bin/sh
-# A command that promises not to panic can be released.
+# A command can be released, with or without a promise not to panic. ship_item_types.sh tries other
+# types of item.
 . test/shipping/helpers.sh
 
-new_caller judging tool empty
+# This one only combines, in a function that claims never to panic.
+new_caller command tool empty
 release_command 2 <<'END'
 import local/ranking { Ranking }
 import local/ranking/voting { Ballot, combine }
@@ -19,6 +21,11 @@ fn main() {
 }
 END
 
-# A command can also say it of the whole program, whichever calls it makes.
+# These two make every call.
 add_every_call src
+release_command true <<'END'
+import ./every_call { make_every_call, print_every_failure }
+
+fn main() { Console.print("{make_every_call("A", "B", "C") and print_every_failure()}") }
+END
 echo "$must_not_panic" | release_command true
