@@ -97,6 +97,10 @@ pub fn Order.split_off(edit self, start: Int) -> Order<T> {
   claim identical(@groups, (old @groups)[..start])
   claim identical(result.groups, (old @groups)[start..])
 
+  // These follow from the groups, but `cut` is much quicker to prove with them.
+  claim every item, at in @positions { (old @positions).get(item) == at }
+  claim every item, at in result.positions { (old @positions).get(item) == at + start }
+
   var positions = @positions.filter((_, at) => at >= start)
   for _, edit at in positions { at -= start }
   @positions.retain((_, at) => at < start)

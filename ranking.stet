@@ -111,9 +111,7 @@ pub fn Ranking.from_lists(lists: [List<T>]) -> Ranking<T> fails InvalidGroups {
     }
   }
 
-  var numbered = List<Place>()
-  renumber(edit numbered, order, 0)
-  Ranking { order, places: numbered }
+  Ranking<T>.from_order(order)
 }
 
 // Returns the items of each group, best first. That's all that `from_lists` needs, so it's the form
@@ -153,20 +151,12 @@ pub fn Ranking.top(self, count: Int) -> Top<T> {
     identical(tie, @group_at(result.inside.size)) and tie.items.size > result.places_left
   }
 
-  var inside = List<Group<T>>(), places_left = count
-  for at, items in @order.groups {
-    invariant inside.size == at and 0 <= places_left == count - items_in(@order.groups[..at])
-
-    if places_left == 0 { break }
-    if items.size > places_left {
-      return Top { inside, straddling: @group_at(at), places_left }
-    }
-
-    inside.push(@group_at(at))
-    places_left -= items.size
+  cutoff = @cutoff(count)
+  Top {
+    inside: List.filled_by(cutoff.groups_inside, at => @group_at(at)),
+    straddling: if cutoff.is_within_tie { @group_at(cutoff.groups_inside) } else { none },
+    places_left: cutoff.places_left,
   }
-
-  Top { inside, straddling: none, places_left }
 }
 
 // Adds an item that isn't ranked yet.
@@ -310,22 +300,40 @@ pub fn Ranking.cut(edit self, count: Int) -> Ranking<T> fails CannotCut<T> {
 
   if count < 0 { fail :negative_count }
 
-  var kept = 0, places_left = count
-  while kept < @order.groups.size and places_left > 0 {
-    invariant 0 <= places_left == count - items_in(@order.groups[..kept])
-
-    size = @order.groups[kept].size
-    if size > places_left { fail :splits_tie(@group_at(kept), places_left) }
-    places_left -= size
-    kept += 1
+  cutoff = @cutoff(count)
+  if cutoff.is_within_tie {
+    fail :splits_tie(@group_at(cutoff.groups_inside), cutoff.places_left)
   }
 
-  order = @order.split_off(kept)
-  @places.truncate(kept)
+  reserves = @order.split_off(cutoff.groups_inside)
+  @places.truncate(cutoff.groups_inside)
+  Ranking<T>.from_order(reserves)
+}
 
+fn Ranking.from_order(take order: Order<T>) -> Ranking<T> {
   var numbered = List<Place>()
   renumber(edit numbered, order, 0)
   Ranking { order, places: numbered }
+}
+
+// Where a count of items ends: after some whole groups, and perhaps within the next one.
+data Cutoff { groups_inside: Size, places_left: Int, is_within_tie: Bool }
+
+fn Ranking.cutoff(self, count: Int) -> Cutoff {
+  require count >= 0
+
+  var places_left = count
+  for at, items in @order.groups {
+    invariant 0 <= places_left == count - items_in(@order.groups[..at])
+
+    if items.size > places_left {
+      return Cutoff { groups_inside: at, places_left, is_within_tie: places_left > 0 }
+    }
+
+    places_left -= items.size
+  }
+
+  Cutoff { groups_inside: @order.groups.size, places_left, is_within_tie: false }
 }
 
 fn Ranking.group_at(self, at: Int) -> Group<T> {
