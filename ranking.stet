@@ -211,10 +211,8 @@ pub fn Ranking.tie(edit self, item: T, anchor: T) fails Refusal {
 
   claim if fails { identical(self, old self) }
   claim if succeeds {
-    @place(item) == @place(anchor) and @keeps_others(item, old self)
+    @has_put(item, :tied_with(anchor), old self) and @keeps_others(item, old self)
   }
-
-  claim if succeeds { @has_put(item, :tied_with(anchor), old self) }
 
   claim @keeps_ties_in_order(item, old self)
 
@@ -228,13 +226,9 @@ pub fn Ranking.break_tie(edit self, item: T, side: Side) fails Refusal {
   claim succeeds == (old self).has(item)
   claim if fails { fails :not_ranked }
   claim if fails { identical(self, old self) }
-  claim if succeeds { @keeps_others(item, old self) }
   claim if succeeds {
     @has_put(item, if side is :ahead { :before(item) } else { :after(item) }, old self)
-  }
-
-  claim if succeeds {
-    every other: T { other == item or @place(other) != @place(item) }
+      and @keeps_others(item, old self)
   }
 
   claim @keeps_ties_in_order(item, old self)
