@@ -2,6 +2,10 @@
 // program that trusts the package, though that program may need them.
 part of voting
 
+import ../order { groups_join_without_repeats }
+import ../ranking { are_groups }
+import ../tally { support_for, total_for }
+
 pub proof fn lists_each_item_once<T: Key + Copy + Owned>(ranking: Ranking<T>) {
   claim listed(ranking).all_distinct(item => item)
   claim listed(ranking).size == ranking.size()
@@ -65,31 +69,6 @@ proof fn place_is_within<T: Key + Copy + Owned>(ranking: Ranking<T>, item: T) {
   }
 }
 
-spec fn marks_for<T: Key + Copy + Owned>(marks_by_item: Map<T, List<Mark>>, item: T) -> [Mark] {
-  if marks_by_item.get(item) is some(marks) { marks } else { [] }
-}
-
-spec fn is_voter_of<T: Key + Copy + Owned>(voter: Voter, ballot: Ballot<T>) -> Bool {
-  voter.weight == ballot.weight and voter.size == ballot.ranking.size()
-}
-
-spec fn are_voters_of<T: Key + Copy + Owned>(voters: [Voter], ballots: [Ballot<T>]) -> Bool {
-  voters.size == ballots.size and every at, voter in voters { is_voter_of(voter, ballots[at]) }
-}
-
-// Whether there's one mark for each ballot that names the item, in the same order.
-spec fn are_marks_of<T: Key + Copy + Owned>(marks: [Mark], ballots: [Ballot<T>], item: T) -> Bool {
-  decreases ballots.size
-
-  ballot = ballots.last() else return marks.is_empty()
-  place =
-    ballot.ranking.place(item) else return are_marks_of(marks, ballots[..ballots.size - 1], item)
-  mark = marks.last() else return false
-  is_voter_of(mark.voter, ballot)
-    and mark.place == place.fractional
-    and are_marks_of(marks[..marks.size - 1], ballots[..ballots.size - 1], item)
-}
-
 proof fn weights_agree<T: Key + Copy + Owned>(voters: [Voter], ballots: [Ballot<T>]) {
   require are_voters_of(voters, ballots)
 
@@ -126,25 +105,25 @@ proof fn sums_agree<T: Key + Copy + Owned>(
 }
 
 proof fn tally_agrees<T: Key + Copy + Owned>(
-  counted: Tally,
+  tally: Tally,
   marks: [Mark],
   ballots: [Ballot<T>],
   item: T,
 ) {
-  require are_voters_of(counted.voters, ballots), are_marks_of(marks, ballots, item)
+  require are_voters_of(tally.voters, ballots), are_marks_of(marks, ballots, item)
   require field_of(ballots).has(item)
 
   spec size = field_of(ballots).size
 
-  claim marks.size <= counted.weight
-  claim 0 <= total_of(ballots, item) == total_for(counted.voters, marks, size)
+  claim marks.size <= tally.weight
+  claim 0 <= total_of(ballots, item) == total_for(tally.voters, marks, size)
   claim every place: Int {
-    counted.has_majority(marks, size, place) == has_majority(ballots, item, place)
+    tally.has_majority(marks, size, place) == has_majority(ballots, item, place)
   }
 
   claim not has_majority(ballots, item, 0) and has_majority(ballots, item, 10 * size)
 
-  weights_agree(counted.voters, ballots)
+  weights_agree(tally.voters, ballots)
   prove every at in 0..ballots.size {
     ballots[at].ranking.size() <= size
       and 10 <= ballots[at].gives(item, size) <= 10 * size
@@ -153,11 +132,11 @@ proof fn tally_agrees<T: Key + Copy + Owned>(
     places_are_in_the_field(ballots, at, item)
   }
 
-  sums_agree(counted.voters, marks, ballots, item, size, 0)
+  sums_agree(tally.voters, marks, ballots, item, size, 0)
   prove every place: Int {
-    counted.has_majority(marks, size, place) == has_majority(ballots, item, place)
+    tally.has_majority(marks, size, place) == has_majority(ballots, item, place)
   } by {
-    sums_agree(counted.voters, marks, ballots, item, size, place)
+    sums_agree(tally.voters, marks, ballots, item, size, place)
   }
 
   prove support_in(ballots, item, size, 0) == 0
