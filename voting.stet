@@ -101,8 +101,10 @@ pub fn combine<T: Key + Copy + Owned>(
   votes = read_votes(ballots) else fail :weights_too_large
   if chair is some(at) and not 0 <= at < ballots.size { fail :no_such_chair }
   if left_out is :complete { check_complete(ballots, votes.marks_by_item.keys()) }
-  counted = votes.count() else fail :total_too_large
-  decide(ballots, counted, method, chair)
+  standing_by_item = votes.count(chair) else fail :total_too_large
+  outcome = decide(standing_by_item, method)
+  proof outcome_follows_standings(outcome, standing_by_item, ballots, method, chair)
+  outcome
 }
 
 fn check_complete<T: Key + Copy + Owned>(ballots: [Ballot<T>], field: [T]) fails CannotCombine<T> {

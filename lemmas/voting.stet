@@ -142,15 +142,6 @@ proof fn tally_agrees<T: Key + Copy + Owned>(
   prove support_in(ballots, item, size, 0) == 0
 }
 
-spec fn is_split<T: Key + Copy + Owned>(
-  standing_by_item: Map<T, Standing>,
-  mine: Standing,
-) -> Bool {
-  any _, theirs in standing_by_item {
-    theirs.score == mine.score and theirs.chair_place != mine.chair_place
-  }
-}
-
 // Comparing two standings is the same as asking the method, and then the chair.
 proof fn outcome_follows_standings<T: Key + Copy + Owned>(
   outcome: Outcome<T>,
@@ -160,23 +151,10 @@ proof fn outcome_follows_standings<T: Key + Copy + Owned>(
   chair: Int?,
 ) {
   require chair is not some(at) or 0 <= at < ballots.size
-  require every item: T {
-    outcome.figures_by_item.has(item) == standing_by_item.has(item)
-  }
+  require are_standings_of(standing_by_item, ballots, chair),
+    outcome.follows(standing_by_item, method)
 
-  require every item, standing in standing_by_item {
-    field_of(ballots).has(item)
-      and outcome.figures_by_item.get(item) is some(figures)
-      and standing.score == figures.score(method)
-      and figures.is_decided_by_chair == is_split(standing_by_item, standing)
-      and standing.chair_place.units
-        == if chair is some(at) { ballots[at].gives(item, field_of(ballots).size) } else { 0 }
-  }
-
-  require every a, mine in standing_by_item {
-    every b, theirs in standing_by_item { outcome.ranking.is_ahead(a, b) == (mine < theirs) }
-  }
-
+  claim outcome.has_figures_of(ballots)
   claim outcome.is_in_order(ballots, method, chair)
   claim outcome.credits_the_chair(ballots, method, chair)
 
@@ -189,6 +167,22 @@ proof fn outcome_follows_standings<T: Key + Copy + Owned>(
   }
 
   prove every a, mine in outcome.figures_by_item {
+    every b, theirs in outcome.figures_by_item {
+      mine.equal(theirs, method)
+        == (standing_by_item[a].score(method) == standing_by_item[b].score(method))
+    }
+  }
+
+  prove every a, mine in outcome.figures_by_item {
+    every b, theirs in outcome.figures_by_item {
+      if mine.equal(theirs, method)
+          and (chair_puts_ahead(ballots, chair, a, b) or chair_puts_ahead(ballots, chair, b, a)) {
+        mine.is_decided_by_chair
+      }
+    }
+  }
+
+  prove every a, mine in outcome.figures_by_item {
     if mine.is_decided_by_chair {
       any b, theirs in outcome.figures_by_item {
         mine.equal(theirs, method)
@@ -197,9 +191,10 @@ proof fn outcome_follows_standings<T: Key + Copy + Owned>(
     }
   } by {
     spec standing = standing_by_item[a]
-    prove is_split(standing_by_item, standing)
+    prove is_split(standing_by_item, standing, method)
     prove every b, other in standing_by_item {
-      if other.score == standing.score and other.chair_place != standing.chair_place {
+      if other.score(method) == standing.score(method)
+          and other.chair_place != standing.chair_place {
         outcome.figures_by_item.get(b) is some(theirs)
           and mine.equal(theirs, method)
           and (chair_puts_ahead(ballots, chair, a, b) or chair_puts_ahead(ballots, chair, b, a))

@@ -1,11 +1,12 @@
 // Reads the ballots, and counts what they say of each item.
 part of voting
 
-import ../tally { Mark, Tally, Voter }
+import ../standings { Standing }
+import ../tally { Mark, Tally, Voter, left_out_place }
 
-// What counting needs to know of the ballots.
+// The ballots, and what counting needs to know of them.
 type Votes<T: Key + Copy + Owned> {
-  ballots: ProofOnly<List<Ballot<T>>>,
+  ballots: [Ballot<T>],
   tally: Tally,
   // The field, in the order in which it's met, with a mark from each ballot that names an item.
   marks_by_item: Map<T, List<Mark>>,
@@ -35,7 +36,7 @@ fn read_votes<T: Key + Copy + Owned>(ballots: [Ballot<T>]) -> Votes<T>? {
     add_marks(edit marks_by_item, ballot.ranking, voter)
   }
 
-  Votes { ballots: proof_only(ballots), tally, marks_by_item }
+  Votes { ballots, tally, marks_by_item }
 }
 
 fn add_marks<T: Key + Copy + Owned>(
@@ -79,33 +80,44 @@ fn add_marks<T: Key + Copy + Owned>(
   }
 }
 
-// Works out the figures that don't depend on the chair. Returns none if a total is too large.
-fn Votes.count(self) -> Map<T, Figures>? {
+// Works out each item's standing. Returns none if a total is too large.
+fn Votes.count(self, chair: Int?) -> Map<T, Standing>? {
+  require chair is not some(at) or 0 <= at < @ballots.size
+
   claim never panics
   claim match result {
-    some(counted) => identical(counted.keys(), field_of(@ballots))
-      and every item, figures in counted { figures.are_of(item, @ballots) }
+    some(standing_by_item) => are_standings_of(standing_by_item, @ballots, chair)
     none => any item in field_of(@ballots) { total_of(@ballots, item) > Int.max_value() }
   }
 
   field_size = @marks_by_item.size
-  var counted = Map<T, Figures>()
+  var standing_by_item = Map<T, Standing>()
   for item, marks in @marks_by_item {
-    invariant counted.size + _rest.size() == field_size
-      and identical(counted.keys(), field_of(@ballots)[..counted.size])
-    invariant every done, its_figures in counted { its_figures.are_of(done, @ballots) }
+    invariant standing_by_item.size + _rest.size() == field_size
+      and identical(standing_by_item.keys(), field_of(@ballots)[..standing_by_item.size])
+    invariant every done, its_standing in standing_by_item {
+      is_standing_of(its_standing, done, @ballots, chair)
+    }
 
     proof tally_agrees(@tally, marks, @ballots, item)
-    total = try @tally.total(marks, field_size)
-    figures = Figures { total, majority_place: @tally.majority_place(marks, field_size) }
+    standing = Standing {
+      total: try @tally.total(marks, field_size),
+      majority_place: @tally.majority_place(marks, field_size),
+      chair_place: if chair is some(at) { @ballots[at].place_of(item, field_size) } else { 0 },
+    }
+
     prove field_size == field_of(@ballots).size
-    prove @tally.has_majority(marks, field_size, figures.majority_place.units)
-    prove not @tally.has_majority(marks, field_size, figures.majority_place.units - 1)
-    prove figures.are_of(item, @ballots)
-    counted[item] = figures
+    prove @tally.has_majority(marks, field_size, standing.majority_place.units)
+    prove not @tally.has_majority(marks, field_size, standing.majority_place.units - 1)
+    prove is_standing_of(standing, item, @ballots, chair)
+    standing_by_item[item] = standing
   }
 
-  counted
+  standing_by_item
+}
+
+fn Ballot.place_of(self, item: T, field_size: Size) -> Fractional {
+  @ranking.place(item)?.fractional else left_out_place(@ranking.size(), field_size)
 }
 
 // The claims above are written in terms of these definitions, which are never compiled.
@@ -133,4 +145,30 @@ spec fn are_marks_of<T: Key + Copy + Owned>(marks: [Mark], ballots: [Ballot<T>],
   is_voter_of(mark.voter, ballot)
     and mark.place == place.fractional
     and are_marks_of(marks[..marks.size - 1], ballots[..ballots.size - 1], item)
+}
+
+// Whether just the field's items have standings, in the order in which they're met, and those are
+// right.
+spec fn are_standings_of<T: Key + Copy + Owned>(
+  standing_by_item: Map<T, Standing>,
+  ballots: [Ballot<T>],
+  chair: Int?,
+) -> Bool {
+  identical(standing_by_item.keys(), field_of(ballots))
+    and every item, standing in standing_by_item { is_standing_of(standing, item, ballots, chair) }
+}
+
+spec fn is_standing_of<T: Key + Copy + Owned>(
+  standing: Standing,
+  item: T,
+  ballots: [Ballot<T>],
+  chair: Int?,
+) -> Bool {
+  Figures { total: standing.total, majority_place: standing.majority_place }.are_of(item, ballots)
+    and standing.chair_place.units
+      == if chair is some(at) and ballots.get(at) is some(ballot) {
+        ballot.gives(item, field_of(ballots).size)
+      } else {
+        0
+      }
 }
