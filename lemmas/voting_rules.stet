@@ -1,56 +1,27 @@
-// What must always hold of combining ballots. These follow from the claims of `combine`, but aren't
-// worded in terms of how it counts.
+// The lemmas behind rules/voting.stet, in the order of its rules.
 part of proved
 
-// This makes the calls with any arguments, so no `require` can leave a case out. proved.stet calls
-// it for each kind of item.
-pub fn combine_any_ballots<T: Key + Copy + Owned>(
+import ../places { items_in }
+import ../voting { chair_puts_ahead, listed, support_in, total_in }
+
+proof fn agreement_gives_better_figures<T: Key + Copy + Owned>(
+  outcome: Outcome<T>,
   ballots: [Ballot<T>],
-  method: Method,
-  left_out: LeftOut,
-  chair: Int?,
-  item: T,
-) {
-  claim never panics
-
-  // Keep these, though `stet prove --prune` removes them. Without its call here, a rule isn't
-  // proved for all three item types.
-  proof {
-    the_result_follows_ballots_that_agree(ballots[..0], method, left_out, chair, item, item)
-    totals_keep_their_sum(ballots, method, left_out, chair)
-    reordering_changes_nothing(ballots, ballots, method, left_out, none, none)
-    spec whole = Ballot { ranking: Ranking<T>.new(), weight: 2 }
-    spec half = Ballot { ..whole, weight: 1 }
-    splitting_changes_nothing([whole], [half, half], 0, method, left_out, none, none)
-  }
-
-  outcome = combine(ballots, method, left_out, chair) catch _ { return }
-  _ = outcome.figures(item)
-}
-
-// If no ballot puts b ahead of a, the result doesn't either. If one puts a ahead, so does the
-// result.
-pub proof fn the_result_follows_ballots_that_agree<T: Key + Copy + Owned>(
-  ballots: [Ballot<T>],
-  method: Method,
-  left_out: LeftOut,
-  chair: Int?,
   a: T,
   b: T,
 ) {
-  require every ballot in ballots { not ballot.puts_ahead(b, a) }
+  require outcome.has_figures_of(ballots)
+  require every ballot in ballots { ballot.weight >= 1 and not ballot.puts_ahead(b, a) }
 
-  claim if combine(ballots, method, left_out, chair) returns outcome {
-    not outcome.ranking.is_ahead(b, a)
-      and if outcome.ranking.has(b) and any ballot in ballots { ballot.puts_ahead(a, b) } {
-        outcome.ranking.is_ahead(a, b)
-      }
+  claim if outcome.ranking.has(b) { outcome.ranking.has(a) }
+  claim if outcome.figures(a) is some(mine) and outcome.figures(b) is some(theirs) {
+    mine.majority_place <= theirs.majority_place
+      and mine.total <= theirs.total
+      and if any ballot in ballots { ballot.puts_ahead(a, b) } { mine.total < theirs.total }
   }
 
   voting.field_is_every_item(ballots)
-  if field_of(ballots).has(a)
-      and field_of(ballots).has(b)
-      and every ballot in ballots { ballot.weight >= 1 } {
+  if outcome.figures(a) is some(mine) and outcome.figures(b) is some(theirs) {
     spec size = field_of(ballots).size
     prove every at in 0..ballots.size {
       ballots[at].gives(a, size) <= ballots[at].gives(b, size)
@@ -61,20 +32,14 @@ pub proof fn the_result_follows_ballots_that_agree<T: Key + Copy + Owned>(
     }
 
     better_places_give_a_lower_total(ballots, a, b, size)
-    if combine(ballots, method, left_out, chair) returns outcome
-        and outcome.figures(a) is some(mine)
-        and outcome.figures(b) is some(theirs) {
-      better_places_give_more_support(
-        ballots,
-        a,
-        b,
-        size,
-        mine.majority_place.units - 1,
-        theirs.majority_place.units,
-      )
-      prove mine.majority_place <= theirs.majority_place
-      prove mine.total <= theirs.total
-    }
+    better_places_give_more_support(
+      ballots,
+      a,
+      b,
+      size,
+      mine.majority_place.units - 1,
+      theirs.majority_place.units,
+    )
   }
 }
 
@@ -115,29 +80,24 @@ proof fn better_places_give_more_support<T: Key + Copy + Owned>(
   }
 }
 
-// An untied ranking of n items has places that add up to 5n(n + 1) tenths.
-pub proof fn totals_keep_their_sum<T: Key + Copy + Owned>(
-  ballots: [Ballot<T>],
-  method: Method,
-  left_out: LeftOut,
-  chair: Int?,
-) {
+proof fn sum_of_figures<T: Key + Copy + Owned>(outcome: Outcome<T>, ballots: [Ballot<T>]) {
+  require outcome.has_figures_of(ballots)
+
   spec field = field_of(ballots)
 
-  claim if combine(ballots, method, left_out, chair) returns outcome {
-    field.sum(item => if outcome.figures(item) is some(figures) { figures.total.units } else { 0 })
-      == weight_of(ballots) * (5 * field.size * (field.size + 1))
-  }
+  claim field.sum(item => if outcome.figures(item) is some(figures) {
+    figures.total.units
+  } else {
+    0
+  }) == weight_of(ballots) * (5 * field.size * (field.size + 1))
 
   voting.field_is_every_item(ballots)
   sum_of_totals(ballots, field)
-  if combine(ballots, method, left_out, chair) returns outcome {
-    sum_same(
-      field,
-      item => if outcome.figures(item) is some(figures) { figures.total.units } else { 0 },
-      item => total_in(ballots, item, field.size),
-    )
-  }
+  sum_same(
+    field,
+    item => if outcome.figures(item) is some(figures) { figures.total.units } else { 0 },
+    item => total_in(ballots, item, field.size),
+  )
 }
 
 proof fn sum_of_totals<T: Key + Copy + Owned>(ballots: [Ballot<T>], field: [T]) {
@@ -215,50 +175,39 @@ proof fn same_items_are_a_permutation<T: Equal + Exact>(a: [T], b: [T]) {
   claim is_permutation(a, b)
 }
 
-pub proof fn reordering_changes_nothing<T: Key + Copy + Owned>(
+spec fn have_same_sums<T: Key + Copy + Owned>(ballots: [Ballot<T>], others: [Ballot<T>]) -> Bool {
+  size = field_of(ballots).size
+  weight_of(ballots) == weight_of(others) and every item: T {
+    field_of(ballots).has(item) == field_of(others).has(item)
+      and total_in(ballots, item, size) == total_in(others, item, size)
+      and every place: Int {
+        support_in(ballots, item, size, place) == support_in(others, item, size, place)
+      }
+  }
+}
+
+proof fn reordering_keeps_the_sums<T: Key + Copy + Owned>(
   ballots: [Ballot<T>],
   reordered: [Ballot<T>],
-  method: Method,
-  left_out: LeftOut,
-  chair: Int?,
-  new_chair: Int?,
 ) {
-  require is_permutation(ballots, reordered), is_same_chair(ballots, chair, reordered, new_chair)
+  require is_permutation(ballots, reordered)
 
-  claim if combine(ballots, method, left_out, chair) returns one
-      and combine(reordered, method, left_out, new_chair) returns other {
-    are_alike(one, other)
-  }
+  claim have_same_sums(ballots, reordered)
 
   permutation_sum(ballots, reordered, ballot => ballot.weight)
   permutation_has_same_items(ballots, reordered)
   voting.field_is_every_item(ballots)
   voting.field_is_every_item(reordered)
-
-  same_sums_give_the_same_outcome(ballots, reordered, method, left_out, chair, new_chair)
 }
 
-// Splitting among more copies, or moving them, is a series of such splits and reorderings.
-pub proof fn splitting_changes_nothing<T: Key + Copy + Owned>(
+proof fn splitting_keeps_the_sums<T: Key + Copy + Owned>(
   ballots: [Ballot<T>],
   split: [Ballot<T>],
   at: Int,
-  method: Method,
-  left_out: LeftOut,
-  chair: Int?,
-  new_chair: Int?,
 ) {
-  require 0 <= at < ballots.size, split.size == ballots.size + 1
-  require identical(split[..at], ballots[..at]), identical(split[at + 2..], ballots[at + 1..])
-  require identical(split[at].ranking, ballots[at].ranking),
-    identical(split[at + 1].ranking, ballots[at].ranking)
-  require split[at].weight + split[at + 1].weight == ballots[at].weight
-  require is_same_chair(ballots, chair, split, new_chair)
+  require splits_one_ballot(ballots, split, at)
 
-  claim if combine(ballots, method, left_out, chair) returns one
-      and combine(split, method, left_out, new_chair) returns other {
-    are_alike(one, other)
-  }
+  claim have_same_sums(ballots, split)
 
   spec size = field_of(ballots).size
   prove identical(ballots, ballots[..at] + [ballots[at]] + ballots[at + 1..])
@@ -272,39 +221,6 @@ pub proof fn splitting_changes_nothing<T: Key + Copy + Owned>(
     every place: Int {
       support_in(ballots, item, size, place) == support_in(split, item, size, place)
     }
-  }
-
-  same_sums_give_the_same_outcome(ballots, split, method, left_out, chair, new_chair)
-}
-
-spec fn is_same_chair<T: Key + Copy + Owned>(
-  ballots: [Ballot<T>],
-  chair: Int?,
-  others: [Ballot<T>],
-  other_chair: Int?,
-) -> Bool {
-  at = chair else return other_chair is none
-  other_chair is some(other_at)
-    and ballots.get(at) is some(ballot)
-    and others.get(other_at) is some(other)
-    and identical(ballot.ranking, other.ranking)
-}
-
-spec fn are_alike<T: Key + Copy + Owned>(one: Outcome<T>, other: Outcome<T>) -> Bool {
-  every item: T {
-    one.figures(item) == other.figures(item)
-      and one.ranking.place(item) == other.ranking.place(item)
-  }
-}
-
-spec fn have_same_sums<T: Key + Copy + Owned>(ballots: [Ballot<T>], others: [Ballot<T>]) -> Bool {
-  size = field_of(ballots).size
-  weight_of(ballots) == weight_of(others) and every item: T {
-    field_of(ballots).has(item) == field_of(others).has(item)
-      and total_in(ballots, item, size) == total_in(others, item, size)
-      and every place: Int {
-        support_in(ballots, item, size, place) == support_in(others, item, size, place)
-      }
   }
 }
 
