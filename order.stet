@@ -115,8 +115,10 @@ pub fn Order.split_off(edit self, start: Int) -> Order<T> {
 fn shift<T: Key>(edit positions: Map<T, Int>, start: Int, step: Int) {
   require step is -1 | 1
 
-  // With this, a user's `claim never panics` can rule out an overflow from this function alone.
-  proved require every _, at in positions { 0 <= at < 1 << 56 }
+  // A position fits in a Size, so a step can't overflow it. With this, a user's
+  // `claim never panics` can rule that out from this function alone. Keep the function private,
+  // since every user's release would have to prove a `proved require` on a `pub` one.
+  proved require every _, at in positions { 0 <= at < Size.largest() }
 
   claim positions.size == old positions.size
   claim every item: T { positions.has(item) == (old positions).has(item) }

@@ -19,13 +19,15 @@ pub data Place {
 pub fn renumber<T: Key + Copy + Owned>(edit places: List<Place>, order: Order<T>, unchanged: Int) {
   require 0 <= unchanged <= places.size, unchanged <= order.groups.size
 
-  // This is a condition on the claim, since a `proved require` would have to be proved again by
-  // every program that imports the package.
+  // This is a condition on the claim because the function is `pub`. As a `proved require`, every
+  // user's release would have to prove it again, with all that it relies on.
   spec starts_right = every at in 0..unchanged { is_place_of((old places)[at], order.groups, at) }
 
   claim if starts_right { are_places_of(places, order.groups) }
 
   groups = order.groups
+
+  // The loop writes from the end, so the list needs its full size first. It overwrites every zero.
   places.truncate(groups.size)
   places.grow_to(groups.size, Place { competition: 0, dense: 0, fractional: 0 })
 

@@ -33,7 +33,8 @@ pub type Tally {
     weight == @voters.sum(voter => if voter.size > size { voter.weight } else { 0 })
   }
   claim @weighted_size == @voters.sum(voter => voter.weight * voter.size)
-  claim 0 <= @weighted_size <= @weight * (1 << 56)
+  // No ballot is longer than the largest Size. This shows that sums with it fit in an i128.
+  claim 0 <= @weighted_size <= @weight * Size.largest()
 
 pub fn Tally.new() -> Tally {
   claim result.voters.is_empty()
@@ -60,6 +61,11 @@ pub fn Tally.add(edit self, weight: Int, size: Size) -> Voter? {
   voter
 }
 
+// No mark moves a total by more than this, since two places differ by less than 2^64 tenths and a
+// weight is below 2^30. A total starts below it too, and has at most `max_weight` marks, so it
+// can't overflow an i128 on the way.
+const max_correction: i128 = 1 << (64 + 30)
+
 // Returns none if the total is too large for a Fractional.
 pub fn Tally.total(self, marks: [Mark], field_size: Size) -> Fractional? {
   spec exact = total_for(@voters, marks, field_size)
@@ -77,7 +83,7 @@ pub fn Tally.total(self, marks: [Mark], field_size: Size) -> Fractional? {
   proof left_out_total(@voters, field_size)
   for at, mark in marks {
     invariant tenths == total_for(@voters, marks[..at], field_size)
-    invariant -at * (1 << 94) <= tenths <= (at + 1) * (1 << 94)
+    invariant -at * max_correction <= tenths <= (at + 1) * max_correction
 
     gain = i128(left_out_place(mark.voter.size, field_size).units) - mark.place.units
     tenths = try tenths.checked_sub(gain * mark.voter.weight)
