@@ -32,8 +32,8 @@ fn make_each_call<T: Key + Copy + Owned>(item: T) {
   reading_never_panics(ranking, item)
   _ = save_and_restore(ranking)
 
-  // Keep these, though `stet prove --prune` removes them. Without its call here, a rule isn't
-  // proved for all three item types.
+  // Keep these calls. Without its call here, a rule isn't proved for all three item types. No proof
+  // needs them, so only this comment stops `stet prove --prune` from deleting them.
   proof {
     no_group_is_empty(ranking)
     tied_items_share_a_place(ranking)

@@ -194,7 +194,6 @@ proof fn reordering_keeps_the_sums<T: Key + Copy + Owned>(
 
   claim have_same_sums(ballots, reordered)
 
-  permutation_sum(ballots, reordered, ballot => ballot.weight)
   permutation_has_same_items(ballots, reordered)
   voting.field_is_every_item(ballots)
   voting.field_is_every_item(reordered)
@@ -215,7 +214,6 @@ proof fn splitting_keeps_the_sums<T: Key + Copy + Owned>(
   voting.field_is_every_item(ballots)
   voting.field_is_every_item(split)
   prove every item: T { field_of(ballots).has(item) == field_of(split).has(item) }
-  prove weight_of(ballots) == weight_of(split)
   prove every item: T { total_in(ballots, item, size) == total_in(split, item, size) }
   prove every item: T {
     every place: Int {
