@@ -1,7 +1,10 @@
 # ranking
-A Stet package for a hand-arranged ranking in which several items may share a place. It keeps an ordered sequence of tied groups, with no scores behind it, and keeps competition, dense and fractional places current through every move.
+This is a Stet package for a ranking that's arranged by hand, in which several items may share a place. It suits judges, planners and voters who put things in order and declare some of them equal. It keeps every item's place current through each move, finds the best few without hiding a tie, and combines several people's rankings into one.
 
 Add it to your project with `stet add PATH/TO/THIS/FOLDER local/ranking`. A command, a web page, another package or a library for another language can use it, and ships in the usual way.
+
+## Making a ranking
+A ranking is a sequence of groups, best first, with no scores behind it. The items in a group are tied. This program ranks four cakes, asks for the best two, and settles the tie that it finds there. To try it, save it as your project's src/main.stet and run `stet run`. Its comments show what it prints.
 
 ```stet
 import local/ranking { Ranking }
@@ -29,7 +32,7 @@ fn main() {
 }
 ```
 
-An item can be anything that's a Map's key, such as a Text, an id or a record, and is ranked at most once. demo/main.stet is a longer program, which prints a table.
+An item can be anything that's a Map's key, such as a Text, an id or a record, but not a float or a Set. Each item is ranked at most once. demo/main.stet is a longer program, which prints a table.
 
 ## Places
 A `Place` has a field for each style. Here the middle two of four items are tied.
@@ -56,9 +59,9 @@ A `Place` has a field for each style. Here the middle two of four items are tied
 | `top(count)` | Returns the groups wholly `inside` the cutoff, any tie `straddling` it, and the `places_left` unfilled by those inside. A negative count panics. |
 | `to_lists()` | Returns each group's items, to save and pass to `from_lists` later. |
 
-A spot is `:first`, `:last`, `:before(anchor)`, `:after(anchor)` or `:tied_with(anchor)`. `:before` and `:after` go past the anchor's whole group. A change that can't be made fails with a `Refusal`: `:already_ranked`, `:not_ranked` or `:anchor_not_ranked`.
+A spot is `:first`, `:last`, `:before(anchor)`, `:after(anchor)` or `:tied_with(anchor)`. `:before` and `:after` go past the anchor's whole group, so moving a tied item before or after itself takes it out of its tie. A change that can't be made fails with a `Refusal`: `:already_ranked`, `:not_ranked` or `:anchor_not_ranked`.
 
-`cut` fails with a `CannotCut` instead: `:negative_count`, or `:splits_tie(tie, places_left)` if the count falls within a tie, as in cutting "A, B=C, D" to 2. Break that tie or choose another count, and cut again.
+`cut` fails with a `CannotCut` instead: `:negative_count`, or `:splits_tie(tie, places_left)` if the count falls within a tie, as in cutting "A, B=C, D" to 2. Break that tie or choose another count, and cut again. A function can't pass on the `CannotCut` of two item types, so if it cuts both, catch one.
 
 `size`, `has` and `place` take constant time, and so does inserting `:last` or into the last group (amortized). Other changes take time in proportion to the ranking's size, up to about 20 ms for a million items, or 150 ms for `cut`. So build a long ranking from the best item down, or with `from_lists`: inserting 100,000 items `:first` takes about 15 seconds. The other calls return copies, which later changes don't affect.
 
@@ -132,12 +135,15 @@ fn main() {
 
 Do the same to any name that you look up. To ignore case and spaces at either end too, use `unicode.name_key` in place of `unicode.nfc`. It returns lower case, so keep the names as they were typed, for showing.
 
-## Promising not to panic
-Your own function can say `claim never panics`, whichever of these calls it makes, so long as it gives `top` no negative count. Your release then proves the claims of this package that yours relies on, for your item type, which can take a minute the first time. A release that relies on none of them has nothing to prove.
-- `must not panic` at the top of a file works in a command. In a page, a package or a library, Stet can't prove it of these calls, so put `claim never panics` on your functions instead. `must only panic explicitly` only covers your own code, so this package doesn't get in its way.
-- If your item type is recursive, comparing two very deep items could run out of stack, so write `claim never panics except ["deep values"]`.
+## If your code promises not to panic
+Your own function can say `claim never panics`, whichever of these calls it makes, so long as it gives `top` no negative count. Your release then proves the claims of this package that yours relies on, for your item type, which can take a minute the first time. If your item type is recursive, comparing two very deep items could run out of stack, so write `claim never panics except ["deep values"]`.
+
+A command can also say `must not panic` at the top of a file. A page, a package or a library can't, because Stet doesn't prove that of these calls there, so put `claim never panics` on its functions instead. Any caller can say `must only panic explicitly`, which only covers its own code.
 
 ## What's proved
+Stet proves the rules below for rankings of any size whose items are Ints, Texts, or records of a Text and an Int. Other item types run the same code, but aren't proved here. The proofs assume that Stet's standard library keeps its claims, and that memory doesn't run out.
+
+These hold of every ranking:
 - No group is empty, and each ranked item is in exactly one group, once.
 - Tied items have the same place. After any change, each place is what you'd get by counting from the top, and the three styles agree on who is ahead.
 - Fractional places are exact, and for n items they add up to n(n + 1) / 2.
@@ -148,12 +154,12 @@ Your own function can say `claim never panics`, whichever of these calls it make
 - `from_lists` builds just the groups that you pass, or names the first one that's empty or repeats an item. It always restores what `to_lists` returned.
 - No call panics, apart from `top` with a negative count. The `panic` calls that `stet add` reports are never reached, and the guards that it calls unproved never fail.
 
-Of cutting:
+These hold of a cut:
 - The shortlist has `count` items, or all of them if there are fewer, and each was ahead of every reserve. So no tie is split.
 - Every item ends up on the shortlist or among the reserves, and never in both. Any two that end up together compare as they did, and each tie keeps its listed order.
 - A cut is refused exactly when its count is negative or falls within a tie. The refusal gives that tie and the places left for it, and nothing changes.
 
-Of combining:
+These hold of `combine`:
 - It gives the first refusal that applies, with the right ballot and item, and otherwise succeeds.
 - Every item on a ballot is ranked and has figures, and no other item does. All three figures are worked out as described above. That `figures` hands back `is_decided_by_chair` unaltered is only tested.
 - Items go in the method's order, and those that it finds equal go in the chair's order. Any that are still equal are tied, and listed as they were first met.
@@ -161,25 +167,19 @@ Of combining:
 - Totals are exact, and add up to what they would if every ballot ranked the whole field without ties.
 - Reordering the ballots while keeping the same chair, or splitting a ballot's weight between two copies of it, changes no item's place or figures.
 
-The rules about what you can read back are in proved.stet, and those about changes are on the methods. Those about combining are on `combine`, and in proved_voting.stet.
-
-### Where the proofs stop
-- These rules are proved for items that are Ints, Texts, or records of a Text and an Int. Other item types run the same code, but aren't proved here.
-- The proofs assume that Stet's standard library keeps its claims, and that memory doesn't run out.
+The exact statements are the claims on each call, and the rules in rules/.
 
 ## What's only tested
-- `top` checks at run time that its count isn't negative, and a test sees it panic.
-- What the calls return is a copy, which later changes don't affect.
-- After a cut, changing the shortlist or the reserves doesn't affect the other.
+- `top` panics if its count is negative.
+- What the calls return is a copy, which later changes don't affect. After a cut, changing the shortlist or the reserves doesn't affect the other.
 - Combining leaves the ballots unchanged, and later changes to them or to the result don't alter the figures.
 - Each failure has its message.
-- Your work can be shipped. The scripts test/ship_*.sh add the package to new projects, and release or publish a command, a page, a package and libraries for six languages that make every call. They release the command with eleven types of item, and the programs on this page.
-- You can promise not to panic. test/ship_never_panics.sh tries that in a command, and slow/ship_claims.sh in each kind of caller, and on five types of item.
-- The package publishes with no error or warning, and programs can be released from what it wrote, whether or not they trust it. That's slow/publish.sh. The scripts in slow/ take minutes, so `stet test --scripts` leaves them out. Run them from this folder before you publish.
-- Appending and looking up take constant time, on average. test/constant_time.stet, which test/large.stet runs, fails if either is over ten times as slow among 50,000 items as among 200.
+- A command, a web page, a package or a library for any of six languages can make every call and still be shipped, and so can the programs on this page. Commands are tried with many types of item.
+- Each kind of caller can claim that it never panics, and a command can say `must not panic`.
+- This package can be published, and a program can use what was published, whether or not it trusts it.
+- Appending an item and looking one up take constant time, on average: neither is over ten times as slow among 50,000 items as among 200.
+- The calls give the right answers on a million items, and cutting or combining that many takes under 30 seconds. The other times on this page were only measured.
 
-The times of the other calls are only measured, by test/large.stet, which checks their answers on a million items. test/large_cut.stet cuts a million items and test/large_vote.stet combines a million places, and each fails if a call takes over 30 seconds.
+The tests also compare the package with slow, simple models. They try every change to a ranking of up to five items, every cut of up to six and every pair of ballots on up to three, and then larger ones at random.
 
-The tests also compare the package with a model that counts scores: on every change to every pattern of ties among up to five items, and on random series of changes to up to fifty items, which start in ties of up to forty. Cuts are compared at every count on every pattern of up to six items, and on random rankings of 25, whose two parts are then changed.
-
-`combine` is compared with a model that goes through every ballot for every item: on every pair of ballots with up to three items, and on random sets of up to seven ballots and twelve items.
+To work on the package itself, start with AGENTS.md.
