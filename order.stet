@@ -2,6 +2,10 @@
 
 part lemmas/order
 
+// Claims use this constant for 2^56. If they called `Size.largest()`, they'd only hold of calls
+// that return, and a command that says `must not panic` couldn't rely on them.
+pub const largest_size = Size.largest()
+
 pub type Order<T: Key + Copy + Owned> {
   pub readonly groups: List<List<T>>,
   // The position in `groups` of each item's group.
@@ -118,7 +122,7 @@ fn shift<T: Key>(edit positions: Map<T, Int>, start: Int, step: Int) {
   // A position fits in a Size, so a step can't overflow it. With this, a user's
   // `claim never panics` can rule that out from this function alone. Keep the function private,
   // since every user's release would have to prove a `proved require` on a `pub` one.
-  proved require every _, at in positions { 0 <= at < Size.largest() }
+  proved require every _, at in positions { 0 <= at < largest_size }
 
   claim positions.size == old positions.size
   claim every item: T { positions.has(item) == (old positions).has(item) }

@@ -6,6 +6,7 @@
 //
 // An Int that stands for a place or a total is in tenths, which are a Fractional's units.
 
+import ./order { largest_size }
 import ./places { Fractional }
 
 pub const max_weight = 1_000_000_000
@@ -34,7 +35,7 @@ pub type Tally {
   }
   claim @weighted_size == @voters.sum(voter => voter.weight * voter.size)
   // No ballot is longer than the largest Size. This shows that sums with it fit in an i128.
-  claim 0 <= @weighted_size <= @weight * Size.largest()
+  claim 0 <= @weighted_size <= @weight * largest_size
 
 pub fn Tally.new() -> Tally {
   claim result.voters.is_empty()
